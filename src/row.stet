@@ -1,0 +1,37 @@
+// The row of dilutions on the bench.
+
+// How much of a dilution is the material, in percent.
+pub type Strength = F64 where 0.0 < it <= 100.0, "must be a percentage above 0, and at most 100"
+
+// The bottles, from the strongest to the weakest.
+pub type Row { pub readonly strengths: List<Strength> } where strengths.size >= 2
+
+pub table Problem | message: LogLine {
+  too_short       | "a row needs at least two bottles"
+  repeated        | "two bottles have the same strength"
+}
+
+// Each bottle is about a third of the one before, so two steps make a tenfold dilution.
+pub fn Row.standard() -> Row {
+  Row { strengths: [10.0, 3.0, 1.0, 0.3, 0.1, 0.03, 0.01, 0.003, 0.001, 0.0003] }
+}
+
+// Lines up bottles that were given in any order.
+pub fn Row.of(strengths: [Strength]) -> Row {
+  ordered = strengths.sorted_by(strength => -strength)
+  if ordered.size < 2 { fail Problem.too_short }
+  for at in 1..ordered.size {
+    if ordered[at] == ordered[at - 1] { fail Problem.repeated }
+  }
+
+  Row { strengths: ordered }
+}
+
+// Names a bottle for the assistant, who counts from 1.
+pub fn Row.label(self, bottle: Int) -> Text {
+  require 0 <= bottle < @strengths.size
+
+  "bottle {bottle + 1} ({percent(@strengths[bottle])})"
+}
+
+pub fn percent(strength: F64) -> Text { "{strength.without_exponent()}%" }

@@ -1,0 +1,16 @@
+test "bottles are lined up from the strongest, in whatever order they come" {
+  expect Row.of([0.1, 100.0, 2.5]).strengths == [100.0, 2.5, 0.1]
+  expect Row.of(Row.standard().strengths).strengths == Row.standard().strengths
+}
+
+test "a row needs two bottles, and no two alike" {
+  expect Row.of([]) fails :too_short
+  expect Row.of([1.0]) fails :too_short
+  expect Row.of([1.0, 0.1, 1.0]) fails :repeated
+}
+
+test "a label has the bottle's number and its strength in plain digits" {
+  row = Row.of([10.0, 0.000000025])
+  expect row.label(0) == "bottle 1 (10%)"
+  expect row.label(1) == "bottle 2 (0.000000025%)"
+}
