@@ -1,0 +1,68 @@
+// Chooses each round's bottle: one weaker after two right answers in a row, and one stronger after
+// a miss. That hovers where 71% of the answers are right, which is close to the threshold.
+import ./row { Row }
+import ./tally { Count, Tally, max_rounds }
+
+const right_to_step = 2
+
+type Direction = weaker | stronger
+
+// Bottles are counted from 0, which is the strongest.
+pub type Staircase {
+  pub readonly tallies: List<Tally>,  // one for each bottle
+  pub readonly bottle: Int,           // the one for the next round
+  pub readonly rounds: Count = 0,
+  pub readonly streak: Count = 0,  // right answers at this bottle, since the last miss or step
+  pub readonly turns: Count = 0,   // changes of direction
+  heading: Direction? = none,
+}
+  claim 0 <= @bottle < @tallies.size
+  claim @streak <= @rounds and @turns <= @rounds
+  claim every tally in @tallies { tally.right + tally.missed <= @rounds }
+
+// Starts in the middle of the row, which spares the nose the strongest bottles if it can.
+pub fn Staircase.new(row: Row) -> Staircase {
+  claim result.tallies.size == row.strengths.size and result.rounds == 0 and result.streak == 0
+  claim every tally in result.tallies { tally == Tally {} }
+
+  size = row.strengths.size
+  Staircase { tallies: List.filled(size, Tally {}), bottle: (size - 1) / 2 }
+}
+
+pub fn Staircase.record(edit self, is_right: Bool) {
+  require @rounds < max_rounds
+
+  claim never panics
+
+  // A miss leads to the next stronger bottle, and a second right answer to the next weaker one.
+  claim if not is_right { @bottle == max(old @bottle - 1, 0) }
+  claim if is_right and old @streak == 0 { @bottle == old @bottle }
+  claim if is_right and old @streak > 0 { @bottle == min(old @bottle + 1, @tallies.size - 1) }
+  claim @streak == if is_right and @bottle == old @bottle { old @streak + 1 } else { 0 }
+
+  // The answer counts once, for the bottle that was smelled and for no other.
+  claim @rounds == old @rounds + 1 and @tallies.size == old @tallies.size
+  claim every at, tally in @tallies {
+    before = (old @tallies)[at]
+    tally.right == before.right + (if at == old @bottle and is_right { 1 } else { 0 })
+      and tally.missed == before.missed + (if at == old @bottle and not is_right { 1 } else { 0 })
+  }
+
+  edit tally = @tallies[@bottle]
+  if is_right { tally.right += 1 } else { tally.missed += 1 }
+  @rounds += 1
+  @streak = if is_right { @streak + 1 } else { 0 }
+
+  direction = @next_step(is_right) else return
+  if @heading is some(heading) and heading != direction { @turns += 1 }
+  @heading = direction
+  @bottle += if direction is :weaker { 1 } else { -1 }
+  @streak = 0
+}
+
+// There's no step past either end of the row.
+fn Staircase.next_step(self, is_right: Bool) -> Direction? {
+  if not is_right and @bottle > 0 { return :stronger }
+  if @streak >= right_to_step and @bottle < @tallies.size - 1 { return :weaker }
+  none
+}

@@ -1,0 +1,9 @@
+// The answers that were given at one strength.
+
+// No test is longer than this, however the answers fall.
+pub const max_rounds = 50
+
+pub type Count = Int where 0 <= it <= max_rounds
+pub data Tally { right: Count = 0, missed: Count = 0 } where right + missed <= max_rounds
+
+pub fn Tally.tries(self) -> Count { @right + @missed }
