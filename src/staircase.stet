@@ -1,9 +1,12 @@
 // Chooses each round's bottle: one weaker after two right answers in a row, and one stronger after
 // a miss. That hovers where 71% of the answers are right, which is close to the threshold.
+import ./guessing { is_strongest_hopeless, looks_like_guessing }
 import ./row { Row }
 import ./tally { Count, Tally, max_rounds }
 
 const right_to_step = 2
+const turns_to_finish = 10
+const streak_to_give_up = 6  // Only the weakest bottle can have a streak this long.
 
 type Direction = weaker | stronger
 
@@ -27,6 +30,16 @@ pub fn Staircase.new(row: Row) -> Staircase {
 
   size = row.strengths.size
   Staircase { tallies: List.filled(size, Tally {}), bottle: (size - 1) / 2 }
+}
+
+// The test is over when it has settled on answers that beat luck, when it's stuck at either end of
+// the row, or when the nose has done enough for one sitting.
+pub fn Staircase.is_over(self) -> Bool {
+  claim if not result { @rounds < 50 }
+
+  has_settled = @turns >= turns_to_finish and not looks_like_guessing(@tallies)
+  is_stuck = @streak >= streak_to_give_up or is_strongest_hopeless(@tallies)
+  has_settled or is_stuck or @rounds == max_rounds
 }
 
 pub fn Staircase.record(edit self, is_right: Bool) {

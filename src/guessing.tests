@@ -1,0 +1,10 @@
+test "right answers have to be seven ahead of the misses, over all the bottles" {
+  expect looks_like_guessing([])
+  expect looks_like_guessing([Tally { right: 8 }, Tally { right: 2, missed: 4 }])
+  expect not looks_like_guessing([Tally { right: 8 }, Tally { right: 3, missed: 4 }])
+}
+
+test "failing at the strongest bottle outweighs any lead" {
+  expect not looks_like_guessing([Tally { right: 1, missed: 4 }, Tally { right: 20 }])
+  expect looks_like_guessing([Tally { right: 1, missed: 5 }, Tally { right: 20 }])
+}
