@@ -35,3 +35,19 @@ pub fn Row.label(self, bottle: Int) -> Text {
 }
 
 pub fn percent(strength: F64) -> Text { "{strength.without_exponent()}%" }
+
+// A strength on the logarithmic scale that a nose goes by, in hundredths of a tenfold step. Level 0
+// is 1%, and level -200 is 0.01%.
+pub type Level = Int
+
+pub const levels_per_decade = 100
+
+pub fn Row.level(self, bottle: Int) -> Level {
+  require 0 <= bottle < @strengths.size
+
+  level = (@strengths[bottle].log10() * F64(levels_per_decade)).round()
+  level.to_int() else panic("a strength's logarithm is finite")
+}
+
+pub fn Row.strongest_level(self) -> Level { @level(0) }
+pub fn Row.weakest_level(self) -> Level { @level(@strengths.size - 1) }

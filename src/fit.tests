@@ -1,0 +1,81 @@
+import ./helpers { after }
+
+test "lucky guesses are taken out of a rate" {
+  expect smelled_rate(Tally { right: 3, missed: 6 }) == 50
+  expect smelled_rate(Tally { missed: 9 }) == 50
+  expect smelled_rate(Tally { right: 6, missed: 3 }) == 500
+  expect smelled_rate(Tally { right: 9 }) == 950
+}
+
+// On the standard row, these answers put the threshold at bottle 5, which is 0.03% or level -152.
+fn clear_answers() -> List<Tally> {
+  var tallies = List.filled(10, Tally {})
+  tallies[4] = Tally { right: 9, missed: 1 }
+  tallies[5] = Tally { right: 8, missed: 4 }
+  tallies[6] = Tally { right: 2, missed: 3 }
+  tallies
+}
+
+fn fitted(tallies: [Tally]) -> Estimate { estimate(Row.standard(), tallies) }
+
+test "the threshold is where two answers in three are right" {
+  found = fitted(clear_answers())
+  expect (found.threshold + 152).abs() <= 10
+  expect -200 <= found.low <= -170 and -135 <= found.high <= -100
+}
+
+test "a row that's a hundred times weaker has a threshold that's a hundred times weaker" {
+  weaker = Row.of(Row.standard().strengths.map(strength => strength / 100.0))
+  found = fitted(clear_answers())
+  expect estimate(weaker, clear_answers())
+    == Estimate { low: found.low - 200, threshold: found.threshold - 200, high: found.high - 200 }
+}
+
+test "a perfect score at a strong bottle, short or long, hardly moves the estimate" {
+  var tallies = clear_answers()
+  tallies[each(0..3)] = Tally { right: each(1, 2, 6, 23) }
+  (before, found) = (fitted(clear_answers()), fitted(tallies))
+  expect (found.threshold - before.threshold).abs() <= 3
+  expect (found.low - before.low).abs() <= 5 and (found.high - before.high).abs() <= 10
+}
+
+// This close to the threshold, a long perfect score is real evidence against the vaguer curves. The
+// exact binomial likelihood also lowers the range's top here, by 15 levels.
+test "a perfect score just above the threshold can only lower the top of the range" {
+  var tallies = clear_answers()
+  tallies[3] = Tally { right: each(1, 2, 6, 23) }
+  (before, found) = (fitted(clear_answers()), fitted(tallies))
+  expect before.threshold - 5 <= found.threshold <= before.threshold
+  expect (found.low - before.low).abs() <= 5 and before.high - 20 <= found.high <= before.high
+}
+
+test "two lucky guesses at a weak bottle, or a slip at a strong one, hardly move the threshold" {
+  var tallies = clear_answers()
+  (bottle, tally) = each((7, Tally { right: 2 }), (9, Tally { right: 2 }), (0, Tally { missed: 1 }))
+  tallies[bottle] = tally
+  expect (fitted(tallies).threshold - fitted(clear_answers()).threshold).abs() <= 10
+}
+
+test "a jump from no right answers to all puts the threshold between the two bottles" {
+  found = fitted(after("++-".repeat(6)).tallies)
+  expect -152 < found.threshold < -100
+}
+
+test "any answers at all give an estimate" (answers: List<(u8, Bool)>) {
+  var tallies = List.filled(10, Tally {})
+  for (bottle, is_right) in answers.first_items(50) {
+    edit tally = tallies[Int(bottle) % 10]
+    if is_right { tally.right += 1 } else { tally.missed += 1 }
+  }
+
+  found = fitted(tallies)
+  expect -452 <= found.low and found.high <= 200
+}
+
+test "so does the longest run of one answer at one bottle" {
+  var tallies = List.filled(10, Tally {})
+  tallies[4] = Tally { right: 50 }
+  expect fitted(tallies).high < -100
+  tallies[4] = Tally { missed: 50 }
+  expect fitted(tallies).low > -100
+}
