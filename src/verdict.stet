@@ -1,0 +1,56 @@
+// Decides whether a test found a threshold.
+import ./fit { Estimate }
+import ./guessing { looks_like_guessing }
+import ./row { Row }
+import ./staircase { Staircase }
+import ./tally { Tally }
+
+// A test that's stopped by hand needs this many turns to be worth fitting.
+const turns_for_early_stop = 4
+
+pub type Verdict = found(Estimate) | not_found(Reason)
+pub type Reason = stopped_too_soon | guessing | never_missed | above_row | below_row
+
+pub fn judge(row: Row, stairs: Staircase) -> Verdict {
+  require stairs.tallies.size == row.strengths.size
+
+  spec tallies = stairs.tallies
+  claim if succeeds and result is :found(estimate) {
+    // The right answers are at least seven ahead of the misses.
+    tallies.sum(tally => tally.right - tally.missed) >= 7
+      and estimate.low <= estimate.threshold <= estimate.high
+      and row.weakest_level() <= estimate.threshold <= row.strongest_level()
+  }
+
+  // Any bottle with a perfect score has a weaker one that was missed.
+  claim if succeeds and result is :found(_) {
+    every at, tally in tallies {
+      if tally.right > 0 {
+        any other in at..tallies.size { tallies[other].missed > 0 }
+      }
+    }
+  }
+
+  // In particular, that goes for the last bottle of the row.
+  claim if succeeds and result is :found(_) {
+    tallies[tallies.size - 1].right == 0 or tallies[tallies.size - 1].missed > 0
+  }
+
+  if not stairs.is_over() and stairs.turns < turns_for_early_stop {
+    return :not_found(:stopped_too_soon)
+  }
+
+  if looks_like_guessing(stairs.tallies) { return :not_found(:guessing) }
+  if not was_weakest_missed(stairs.tallies) { return :not_found(:never_missed) }
+
+  estimate = fit.estimate(row, stairs.tallies)
+  if estimate.threshold > row.strongest_level() { return :not_found(:above_row) }
+  if estimate.threshold < row.weakest_level() { return :not_found(:below_row) }
+  :found(estimate)
+}
+
+// This asks about the weakest bottle that was given, since most tests leave some closed.
+fn was_weakest_missed(tallies: [Tally]) -> Bool {
+  weakest = tallies.find_last_where(tally => tally.right > 0 or tally.missed > 0) else return false
+  tallies[weakest].missed > 0
+}
