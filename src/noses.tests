@@ -1,0 +1,68 @@
+// Whole tests of simulated perfumers, whose true thresholds are known.
+import random
+import ./row { Row, Strength }
+import ./staircase { Staircase }
+import ./verdict { Verdict, judge }
+
+// The threshold and the spread are in tenfold steps from 1%. `slips` is the share of the rounds in
+// which the perfumer just guesses, whatever the strength.
+data Nose { threshold: F64, spread: F64, slips: F64 = 0.0 }
+
+fn Nose.is_right(self, strength: F64, edit rng: random.Rng) -> Bool {
+  smells_it = strength.log10() > @threshold + @spread * rng.normal() and not rng.chance(@slips)
+  smells_it or rng.below(3) == 0
+}
+
+fn Nose.sit(self, row: Row, edit rng: random.Rng) -> Verdict {
+  var stairs = Staircase.new(row)
+  while not stairs.is_over() {
+    stairs.record(@is_right(row.strengths[stairs.bottle], edit rng))
+  }
+
+  judge(row, stairs)
+}
+
+fn count_found(nose: Nose, sittings: Int) -> Int {
+  var rng = random.new(1), found = 0
+  for _ in 0..sittings {
+    if nose.sit(Row.standard(), edit rng) is :found(_) { found += 1 }
+  }
+
+  found
+}
+
+fn row_of_steps(factor: F64, bottles: Size) -> Row {
+  Row.of(List.filled_by(bottles, at => Strength(10.0 / factor.powi(at))))
+}
+
+test "the range usually holds the true threshold, and is narrow enough to be of use" {
+  set_time_limit(120s)
+  row = each(Row.standard(), row_of_steps(2.0, 16), row_of_steps(10.0, 6))
+  (spread, slips) = each((0.25, 0.0), (0.5, 0.02), (0.5, 0.08), (0.8, 0.02))
+  var rng = random.new(1), found = 0, held = 0, error = 0.0, distance = 0.0, width = 0.0
+  for _ in 0..200 {
+    nose = Nose { threshold: -2.7 + 3.0 * rng.float(), spread, slips }
+    :found(estimate) = nose.sit(row, edit rng) else continue
+    (low, high) = (F64(estimate.low) / 100.0, F64(estimate.high) / 100.0)
+    found += 1
+    if low <= nose.threshold <= high { held += 1 }
+    error += F64(estimate.threshold) / 100.0 - nose.threshold
+    distance += (F64(estimate.threshold) / 100.0 - nose.threshold).abs()
+    width += high - low
+  }
+
+  expect found >= 195
+  expect held * 100 >= found * 85
+
+  // On average, it's within a factor of two, and the range covers about one tenfold step.
+  expect distance / F64(found) < 0.3 and (error / F64(found)).abs() < 0.15
+  expect width / F64(found) < 1.2
+}
+
+test "fewer than 1 in 100 guessers are given a threshold" {
+  expect count_found(Nose { threshold: 99.0, spread: 0.5 }, 5000) < 50
+}
+
+test "a threshold that's ten times outside the row is seldom found inside it" {
+  expect count_found(Nose { threshold: each(2.0, -4.5), spread: 0.5, slips: 0.02 }, 300) <= 6
+}
