@@ -1,0 +1,55 @@
+// Words the results.
+import unicode
+import ./fit { Estimate }
+import ./row { Level, Row, levels_per_decade, percent }
+import ./tally { Tally }
+import ./verdict { Reason, Verdict }
+
+// Lists every bottle of the row, with the answers for those that were given.
+pub fn score_sheet(row: Row, tallies: [Tally]) -> Text {
+  require tallies.size == row.strengths.size
+
+  var lines: List<List<Text>> = [["Bottle", "Strength", "Right"]]
+  for bottle, tally in tallies {
+    var cells: List<Text> = ["{bottle + 1}", percent(row.strengths[bottle])]
+    if tally.tries() > 0 { cells.push("{tally.right} of {tally.tries()}") }
+    lines.push(cells)
+  }
+
+  unicode.format_table(lines, [:right, :left, :left])
+}
+
+pub fn conclusion(row: Row, verdict: Verdict) -> Text {
+  match verdict {
+    :found(estimate) => finding(row, estimate)
+    :not_found(reason) => "Threshold not found: {explanation(reason)}\n"
+  }
+}
+
+fn finding(row: Row, estimate: Estimate) -> Text {
+  // No answer says how far the range goes past an end of the row, so no number is given there.
+  is_open_below = estimate.low < row.weakest_level()
+  is_open_above = estimate.high > row.strongest_level()
+  low = if is_open_below { "below the weakest bottle" } else { rounded(estimate.low) }
+  high = if is_open_above { "above the strongest bottle" } else { rounded(estimate.high) }
+  """
+    Threshold: {rounded(estimate.threshold)} (smelled half of the time, not counting lucky guesses)
+    Plausible range: from {low} to {high} (about 9 chances in 10)
+
+    """
+}
+
+table explanation(reason: Reason) -> Str {
+  :stopped_too_soon => "the test was stopped too soon."
+  :guessing         => "the answers look like guessing. Rest, or try stronger dilutions."
+  :never_missed     => "the weakest bottle that was given was never missed. Try weaker dilutions."
+  :above_row        => "it seems to be above the strongest bottle. Try stronger dilutions."
+  :below_row        => "it seems to be below the weakest bottle. Try weaker dilutions."
+}
+
+// Writes a level as a percentage with two significant digits.
+fn rounded(level: Level) -> Text {
+  fraction = F64(level.floor_mod(levels_per_decade)) / F64(levels_per_decade)
+  digits = 10.0.pow(1.0 + fraction).round().to_int() else panic("that's from 10 to 98")
+  percent(F64.from_decimal(digits, level.floor_div(levels_per_decade) - 1))
+}

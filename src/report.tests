@@ -1,0 +1,39 @@
+test "the score sheet has a line for each bottle" {
+  tallies = [Tally {}, Tally { right: 10 }, Tally { right: 2, missed: 5 }]
+  expect score_sheet(Row.of([10.0, 0.5, 0.025]), tallies) == """
+    Bottle  Strength  Right
+         1  10%
+         2  0.5%      10 of 10
+         3  0.025%    2 of 7
+
+    """
+}
+
+test "a threshold comes with its range" {
+  expect conclusion(Row.standard(), :found(Estimate { low: -199, threshold: -152, high: -111 }))
+    == """
+      Threshold: 0.03% (smelled half of the time, not counting lucky guesses)
+      Plausible range: from 0.01% to 0.078% (about 9 chances in 10)
+
+      """
+}
+
+test "a range that runs off the row has no number at that end" {
+  row = Row.of([1.0, 0.1])
+  expect finding(row, Estimate { low: -100, threshold: -50, high: 0 }).contains("from 0.1% to 1% ")
+  expect finding(row, Estimate { low: -101, threshold: -50, high: 1 })
+    .contains("from below the weakest bottle to above the strongest bottle ")
+}
+
+test "a threshold that wasn't found comes with no number" {
+  text = conclusion(Row.standard(), :not_found(each(Reason.all)))
+  expect text.starts_with("Threshold not found: ") and not text.contains("%")
+}
+
+test "levels are written in two digits, within 5% of their value" {
+  expect [200, 0, -1, -650].map(level => rounded(level)) == ["100%", "1%", "0.98%", "0.00000032%"]
+  for level in -1200..=200 {
+    expect rounded(level).trim_suffix("%").to_float() is some(written)
+      and (written / 10.0.pow(F64(level) / 100.0)).is_near(1.0, 0.05)
+  }
+}
