@@ -1,11 +1,92 @@
 // These tests run the real main on a simulated machine.
-import server/scenarios { CommandResult, run_command }
+import tasks
+import server/scenarios { HostProcess, run_command, start_command }
+import ./go_math { GoMath }
 
 fn with_tool(scene: fn()) { scenarios.run(main, autostart: false, scene) }
 
-test "the row comes from the command line" with scenarios {
+// Waits until the program has answered the last line, and returns all that it has printed.
+fn screen(sniff: HostProcess) -> Text {
+  _ = tasks.sleep(100ms)
+  sniff.stdout()
+}
+
+// Returns the latest round's scented letter, and the strength that it gets.
+fn instruction(sniff: HostProcess) -> (Text, F64) {
+  shown = screen(sniff)
+  line = shown.lines().last_where(line => line.starts_with("Round ")) else panic("no round")
+  letter = line.words().get(3) else panic("no letter")
+  strength = (line.cut('(').1 else "").cut('%').0.to_float() else panic("no strength")
+  (letter, strength)
+}
+
+// Answers for a perfumer who is right down to this strength, and wrong below it.
+fn answer(sniff: HostProcess, weakest_smelled: F64) {
+  (scented, strength) = instruction(sniff)
+  wrong = if scented == "A" { "B" } else { "A" }
+  sniff.type_text(if strength >= weakest_smelled { "{scented}\n" } else { "{wrong}\n" })
+}
+
+fn sit(arguments: Str, weakest_smelled: F64) -> HostProcess {
+  sniff = start_command(arguments)
+  while not screen(sniff).contains("The test is over") { answer(sniff, weakest_smelled) }
+  sniff
+}
+
+test "a whole test finds the threshold" with scenarios {
   with_tool(() => {
-    expect run_command("0.5 5") == CommandResult { stdout: "5% 0.5%\n" }
+    sniff = sit("0.01 1 0.1 10", 0.1)
+    expect sniff.wait_for_exit(1s) == 0 and sniff.stderr() == ""
+    expect sniff.stdout().ends_with("""
+      The test is over after 19 rounds.
+
+      Bottle  Strength  Right
+           1  10%
+           2  1%        2 of 2
+           3  0.1%      12 of 12
+           4  0.01%     0 of 5
+
+      Threshold: 0.019% (smelled half of the time, not counting lucky guesses)
+      Plausible range: from below the weakest bottle to 0.05% (about 9 chances in 10)
+
+      """)
+  })
+}
+
+test "a nose that smells everything, or nothing, gets no threshold" with scenarios {
+  (weakest_smelled, reason) = each((0.0, "never missed"), (100.0, "look like guessing"))
+  with_tool(() => {
+    sniff = sit("", weakest_smelled)
+    expect sniff.wait_for_exit(1s) == 1
+    expect sniff.stdout().contains("Threshold not found") and sniff.stdout().contains(reason)
+  })
+}
+
+test "a reply that isn't a letter counts for nothing, and the round stays as it was"
+    with scenarios {
+  with_tool(() => {
+    sniff = start_command("")
+    (scented, _) = instruction(sniff)
+    sniff.type_bytes(concat(["\nd\n1\nab\n", [0xff], "\n  {scented.lower_ascii()} \r\nQ\n"]))
+    expect sniff.wait_for_exit(1s) == 1
+    expect sniff.stdout().count("Type A, B or C") == 5 and sniff.stdout().count("Round 1:") == 1
+    expect sniff.stdout().contains("stopped after 1 round.") and sniff.stdout().contains("1 of 1")
+  })
+}
+
+test "the end of the input stops the test, as q does" with scenarios {
+  with_tool(() => {
+    stopped = run_command("", input: each("", "q\n"))
+    expect stopped.exit_code == 1 and stopped.stdout.ends_with("the test was stopped too soon.\n")
+  })
+}
+
+test "a wrong score from Go gives no estimate, but the answers are still shown" with scenarios {
+  GoMath.erfinv.answer_next(F64.infinity())
+  with_tool(() => {
+    sniff = sit("", 0.1)
+    expect sniff.wait_for_exit(1s) == 3 and sniff.stderr().contains("doesn't fit the table")
+    expect sniff.stdout().contains("12 of 12") and not sniff.stdout().contains("Threshold")
   })
 }
 

@@ -6,6 +6,12 @@ pub type Rate = Int where 5 <= it <= 995
 
 pub data BadScore { rate: Rate, score: F64 }
 
+pub BadScore is Shown {
+  fn text(self) -> LogLine {
+    "Go's normal score for {F64(@rate) / 10.0}% is {@score}, which doesn't fit the table"
+  }
+}
+
 data Entry { rate: Rate, score: F64 }
 
 const entries = [

@@ -1,6 +1,11 @@
 #!/bin/sh
-# Tries the built program, $PROGRAM.
+# Tries the command line of the built program, $PROGRAM.
 set -eu
 
-test "$("$PROGRAM" 0.5 5)" = '5% 0.5%'
 "$PROGRAM" --help | grep -q usage
+
+code=0
+echo q | "$PROGRAM" 0.5 5 > out || code=$?
+test "$code" = 1
+grep -q '^Round 1: dip [ABC] in bottle 1 (5%)' out
+grep -q '^Threshold not found' out

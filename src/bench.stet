@@ -1,0 +1,84 @@
+// Leads the assistant through the rounds.
+import io
+import ./row { Row }
+import ./staircase { Staircase }
+import ./tally { max_rounds }
+
+table Blotter | letter: Str {
+  a           | "A"
+  b           | "B"
+  c           | "C"
+}
+
+const briefing = """
+  Keep this screen and the bottles out of the perfumer's sight.
+  In each round, dip three fresh blotters to the same depth, and hand them over
+  in the order A, B, C. The perfumer has to pick one, even if it's a guess.
+  Don't say whether it was right. Type q to stop early.
+
+  """
+
+// Plays rounds until the test is over, or the assistant stops it.
+pub fn run_test(row: Row, edit stairs: Staircase) {
+  require stairs.tallies.size == row.strengths.size
+
+  claim stairs.tallies.size == row.strengths.size
+  claim never uses show_round except [play_round]
+
+  var input = io.stdin()
+  io.write_stdout("{briefing}It takes about 30 rounds, and never more than {max_rounds}.\n")
+  while not stairs.is_over() {
+    if not play_round(row, edit stairs, edit input) { return }
+  }
+}
+
+// Returns false if the assistant stops the test instead of entering a pick.
+fn play_round(row: Row, edit stairs: Staircase, edit input: io.Reader) -> Bool {
+  require stairs.tallies.size == row.strengths.size and stairs.rounds < max_rounds
+
+  claim stairs.tallies.size == row.strengths.size
+
+  // The scented blotter is this round's one draw of three, and nothing else has a say in it.
+  claim Random.below.calls.size <= 1 and show_round.calls.size <= 1
+  claim before show_round(_, _, scented) {
+    last Random.below(choices) returned drawn and choices == 3 and Int(scented) == drawn
+  }
+
+  // An answer is right just when the pick that was entered is the blotter that was shown.
+  claim before Staircase.record(_, is_right) {
+    last show_round(_, _, scented) returned _
+      and last read_pick returned entered
+      and entered is some(pick)
+      and is_right == (pick == scented)
+  }
+
+  // Evening out the blotters or avoiding repeats would look more random, but would give them away.
+  scented = Blotter.all[Random.below(3)]
+  show_round(stairs.rounds + 1, row.label(stairs.bottle), scented)
+  pick = read_pick(edit input) else return false
+  stairs.record(pick == scented)
+  true
+}
+
+fn show_round(number: Int, bottle: Str, scented: Blotter) {
+  plain = Blotter.all.filter(blotter => blotter != scented).map(blotter => blotter.letter)
+  io.write_stdout("\nRound {number}: dip {scented.letter} in {bottle}, ")
+  io.write_stdout("and {plain.join(" and ")} in plain solvent.\n")
+}
+
+// Asks until it gets a blotter's letter, so that a stray key never counts as a miss.
+fn read_pick(edit input: io.Reader) -> Blotter? {
+  loop {
+    reply = try ask(edit input, "Which did the perfumer pick? ")
+    if Blotter.from_name(reply) is some(pick) { return pick }
+    io.write_stdout("Type A, B or C, or q to stop.\n")
+  }
+}
+
+// Returns the reply in lower case, or none for q or the end of the input.
+fn ask(edit input: io.Reader, prompt: Str) -> Text? {
+  io.write_stdout(prompt)
+  line = try input.read_line()
+  reply = line.trim().lower_ascii().utf8_lossy()
+  if reply == "q" { none } else { reply }
+}
