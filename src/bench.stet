@@ -10,16 +10,19 @@ table Blotter | letter: Str {
   c           | "C"
 }
 
+const rounds_between_rests = 10
+
 const briefing = """
   Keep this screen and the bottles out of the perfumer's sight.
   In each round, dip three fresh blotters to the same depth, and hand them over
   in the order A, B, C. The perfumer has to pick one, even if it's a guess.
-  Don't say whether it was right. Type q to stop early.
+  Don't say whether it was right, and leave half a minute between rounds.
+  Type q to stop early.
 
   """
 
 // Plays rounds until the test is over, or the assistant stops it.
-pub fn run_test(row: Row, edit stairs: Staircase) {
+pub fn run_test(row: Row, rest_time: Duration, edit stairs: Staircase) {
   require stairs.tallies.size == row.strengths.size
 
   claim stairs.tallies.size == row.strengths.size
@@ -28,8 +31,34 @@ pub fn run_test(row: Row, edit stairs: Staircase) {
   var input = io.stdin()
   io.write_stdout("{briefing}It takes about 30 rounds, and never more than {max_rounds}.\n")
   while not stairs.is_over() {
+    if is_rest_due(stairs.rounds) and not rest(rest_time, edit input) { return }
     if not play_round(row, edit stairs, edit input) { return }
   }
+}
+
+fn is_rest_due(rounds_played: Int) -> Bool {
+  rounds_played > 0 and rounds_played % rounds_between_rests == 0
+}
+
+// Returns false if the assistant stops the test. This waits for Enter and doesn't sleep, so that
+// keys that are pressed during the rest can't be taken for the next round's pick.
+fn rest(time: Duration, edit input: io.Reader) -> Bool {
+  if time == 0s { return true }
+
+  ends = Clock.monotonic() + time
+  io.write_stdout("\nTime to rest for {in_words(time)}, in fresh air and away from the bottles.\n")
+  loop {
+    if ask(edit input, "Press Enter when the rest is over. ") is none { return false }
+    left = ends - Clock.monotonic()
+    if left <= 0s { return true }
+    io.write_stdout("Not yet: {in_words(left)} to go.\n")
+  }
+}
+
+fn in_words(time: Duration) -> Text {
+  seconds = time.round_up(1s).seconds()
+  if seconds % 60 == 0 { return (seconds / 60).with_noun("minute", "minutes") }
+  seconds.with_noun("second", "seconds")
 }
 
 // Returns false if the assistant stops the test instead of entering a pick.

@@ -28,7 +28,7 @@ fn answer(sniff: HostProcess, weakest_smelled: F64) {
 }
 
 fn sit(arguments: Str, weakest_smelled: F64) -> HostProcess {
-  sniff = start_command(arguments)
+  sniff = start_command("--rest 0s {arguments}")
   while not screen(sniff).contains("The test is over") { answer(sniff, weakest_smelled) }
   sniff
 }
@@ -81,6 +81,57 @@ test "the end of the input stops the test, as q does" with scenarios {
   })
 }
 
+// Starts a test, and answers its first ten rounds.
+fn sit_until_rest(arguments: Str) -> HostProcess {
+  sniff = start_command(arguments)
+  for _ in 0..10 {
+    expect not screen(sniff).contains("Time to rest")
+    answer(sniff, 0.1)
+  }
+
+  sniff
+}
+
+test "a rest can't be cut short, and what's typed during it isn't taken for a pick" with scenarios {
+  with_tool(() => {
+    sniff = sit_until_rest("")
+    expect screen(sniff).contains("Time to rest for 2 minutes")
+    _ = tasks.sleep(119s)
+    sniff.type_text("a\nb\n")
+    expect screen(sniff).count("Not yet: 1 second to go.") == 2
+    expect not screen(sniff).contains("Round 11")
+
+    _ = tasks.sleep(1s)
+    sniff.type_text("\nq\n")
+    expect screen(sniff).contains("Round 11") and screen(sniff).contains("stopped after 10 rounds")
+  })
+}
+
+test "the test can be stopped during a rest" with scenarios {
+  with_tool(() => {
+    sniff = sit_until_rest("--rest 45s")
+    expect screen(sniff).contains("Time to rest for 45 seconds")
+    if each(true, false) { sniff.type_text("q\n") } else { sniff.close_input() }
+    expect sniff.wait_for_exit(1s) == 1 and not sniff.stdout().contains("Round 11")
+  })
+}
+
+test "the longest test rests after every ten rounds, but not after the last" with scenarios {
+  with_tool(() => {
+    sniff = start_command("--rest 1s")
+    for round in 1..=50 {
+      answer(sniff, if round % 2 == 1 { 0.0 } else { 100.0 })
+      expect screen(sniff).count("Time to rest") == min(round / 10, 4)
+      if round % 10 == 0 and round < 50 {
+        _ = tasks.sleep(1s)
+        sniff.type_text("\n")
+      }
+    }
+
+    expect sniff.wait_for_exit(1s) == 1 and sniff.stdout().contains("over after 50 rounds")
+  })
+}
+
 test "a wrong score from Go gives no estimate, but the answers are still shown" with scenarios {
   GoMath.erfinv.answer_next(F64.infinity())
   with_tool(() => {
@@ -90,7 +141,7 @@ test "a wrong score from Go gives no estimate, but the answers are still shown" 
   })
 }
 
-test "a row that can't be used is refused before the test begins" with scenarios {
+test "a command line that can't be used is refused before the test begins" with scenarios {
   (arguments, message) = each(
     ("1", "at least two bottles"),
     ("1 0.1 1.0", "the same strength"),
@@ -98,6 +149,7 @@ test "a row that can't be used is refused before the test begins" with scenarios
     ("1 -3", "above 0"),
     ("100.5 1", "at most 100"),
     ("1 nan", "number"),
+    ("--rest=-1s", "a length of time"),
   )
 
   with_tool(() => {
