@@ -5,11 +5,15 @@
 import cli
 import io
 import ./bench
+import ./go_math { GoMath }
 import ./normal { BadScore }
 import ./report
 import ./row { Row, Strength }
 import ./staircase { Staircase }
 import ./verdict { judge }
+
+// Go's answers only get in through the function that checks them against the table.
+claim never uses GoMath except [normal.score]
 
 // Guides a blind sniff test, and estimates the weakest dilution that a perfumer can detect.
 data Options {
