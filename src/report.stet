@@ -42,7 +42,7 @@ fn finding(row: Row, estimate: Estimate) -> Text {
 table explanation(reason: Reason) -> Str {
   :stopped_too_soon => "the test was stopped too soon."
   :guessing         => "the answers look like guessing. Rest, or try stronger dilutions."
-  :never_missed     => "the weakest bottle that was given was never missed. Try weaker dilutions."
+  :never_missed     => "the weakest bottle that was given was never missed, so it may lie lower."
   :above_row        => "it seems to be above the strongest bottle. Try stronger dilutions."
   :below_row        => "it seems to be below the weakest bottle. Try weaker dilutions."
 }
