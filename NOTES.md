@@ -17,3 +17,18 @@
 5. No normal score from Go is used unless it lies between its neighbors in the program's own table.
 6. The threshold lies inside its plausible range, and that range usually holds my true threshold.
 7. The test ends, and my nose gets its rests on the way.
+
+## Other rules
+- A row has at least two bottles and no two alike, each above 0% and at most 100%. They're numbered
+  from the strongest, in whatever order they were given.
+- The same blotter may be scented many times in a row, since evening them out would give them away.
+- A pick is A, B or C, in either case. Anything else is asked again and counts for nothing. A pick
+  can't be taken back.
+- The end of the input stops the test, as q does. A test that's stopped by hand is judged like any
+  other if it has changed direction four times, and otherwise finds no threshold.
+- A rest ends when Enter is pressed after its time is up. It can't be cut short, except by stopping
+  the test. The half minute between rounds is only advice.
+- A range that runs past an end of the row says so, and gives no number for that end.
+- The threshold and its range are given to two significant digits.
+- The score sheet is printed even if no threshold is found, or a score from Go fails its check.
+  Nothing is saved.
