@@ -52,7 +52,7 @@ input or output, and 3 if a normal score from Go failed its check.
   as the row goes. Each answer counts once, for the staircase's current bottle. The stopping rule
   never allows a 51st round.
 - A threshold is only found if the right answers are at least seven ahead of the misses, and the
-  weakest bottle that was given was missed. It lies in its range, and in the row to within rounding.
+  weakest bottle that was given was missed. It always lies in its plausible range.
 - Every score at a bottle, even a perfect one, gives a rate strictly between none and all.
 
 ## What's checked at run time
@@ -67,5 +67,6 @@ proved about Go's code, which runs in a sandbox.
   tried on real ones.
 - That a perfect score, two lucky guesses or one slip hardly move the estimate.
 - That the real draws show no pattern, and that guessers are seldom given a threshold.
-- The table's entries, the rest of the stopping rule, the rests, reading what's typed, and all that
-  the screen says.
+- That a threshold outside the row isn't reported, since that rests on the strengths' logarithms.
+- The table's entries, the other ways that a test stops, the rests, reading what's typed, and all
+  that the screen says.
