@@ -81,6 +81,17 @@ fn play_round(row: Row, edit stairs: Staircase, edit input: io.Reader) -> Bool {
       and is_right == (pick == scented)
   }
 
+  // Whatever the bottles' numbers, a miss is followed by more of the material if the row has a
+  // stronger bottle, and only a second right answer in a row is followed by less.
+  claim if succeeds {
+    (smelled, next) = (row.strengths[old stairs.bottle], row.strengths[stairs.bottle])
+    if Staircase.record(is_right: false) called {
+      next > smelled or every strength in row.strengths { strength <= next }
+    } else {
+      next == smelled or (next < smelled and result and old stairs.streak > 0)
+    }
+  }
+
   // Evening out the blotters or avoiding repeats would look more random, but would give them away.
   scented = Blotter.all[Random.below(3)]
   show_round(stairs.rounds + 1, row.label(stairs.bottle), scented)

@@ -3,8 +3,11 @@
 // How much of a dilution is the material, in percent.
 pub type Strength = F64 where 0.0 < it <= 100.0, "must be a percentage above 0, and at most 100"
 
-// The bottles, from the strongest to the weakest.
 pub type Row { pub readonly strengths: List<Strength> } where strengths.size >= 2
+  // The bottles run from the strongest to the weakest, and no two are alike.
+  claim every at in 0..@strengths.size {
+    every later in at + 1..@strengths.size { @strengths[at] > @strengths[later] }
+  }
 
 pub table Problem | message: LogLine {
   too_short       | "a row needs at least two bottles"
@@ -18,6 +21,9 @@ pub fn Row.standard() -> Row {
 
 // Lines up bottles that were given in any order.
 pub fn Row.of(strengths: [Strength]) -> Row {
+  claim if succeeds { is_permutation(result.strengths, strengths) }
+  claim succeeds == (strengths.size >= 2 and are_all_different(strengths))
+
   ordered = strengths.sorted_by(strength => -strength)
   if ordered.size < 2 { fail Problem.too_short }
   for at in 1..ordered.size {
@@ -25,6 +31,12 @@ pub fn Row.of(strengths: [Strength]) -> Row {
   }
 
   Row { strengths: ordered }
+}
+
+spec fn are_all_different(strengths: [Strength]) -> Bool {
+  every at in 0..strengths.size {
+    every later in at + 1..strengths.size { strengths[at] != strengths[later] }
+  }
 }
 
 // Names a bottle for the assistant, who counts from 1.

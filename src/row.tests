@@ -1,6 +1,21 @@
+import random
+
 test "bottles are lined up from the strongest, in whatever order they come" {
   expect Row.of([0.1, 100.0, 2.5]).strengths == [100.0, 2.5, 0.1]
   expect Row.of(Row.standard().strengths).strengths == Row.standard().strengths
+}
+
+test "so is a row of any length, and its levels fall with its strengths" (seed: u64) {
+  var rng = random.new(seed)
+  for size in [2, 3, 12, 13, 21, 64, 300] {
+    lined_up = List.filled_by(size, at => Strength(100.0 / 1.1.powi(at)))
+    var shuffled = copy lined_up
+    rng.shuffle(edit shuffled)
+    row = Row.of(shuffled)
+    expect row.strengths == lined_up
+    for bottle in 1..size { expect row.level(bottle) < row.level(bottle - 1) }
+    expect row.strongest_level() == 200 and row.weakest_level() == row.level(size - 1)
+  }
 }
 
 test "a row needs two bottles, and no two alike" {
