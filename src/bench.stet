@@ -1,6 +1,6 @@
 // Leads the assistant through the rounds.
 import io
-import ./row { Row }
+import ./row { Row, percent }
 import ./staircase { Staircase }
 import ./tally { max_rounds }
 
@@ -69,17 +69,31 @@ fn play_round(row: Row, edit stairs: Staircase, edit input: io.Reader) -> Bool {
 
   // The scented blotter is this round's one draw of three, and nothing else has a say in it.
   claim Random.below.calls.size <= 1 and show_round.calls.size <= 1
-  claim before show_round(_, _, scented) {
+  claim before show_round(_, _, _, scented) {
     last Random.below(choices) returned drawn and choices == 3 and Int(scented) == drawn
   }
 
-  // An answer is right just when the pick that was entered is the blotter that was shown.
-  claim before Staircase.record(_, is_right) {
-    last show_round(_, _, scented) returned _
+  // An answer counts for the bottle that was shown, and is right just when the pick that was
+  // entered is the blotter that was shown.
+  claim before Staircase.record(counted, is_right) {
+    last show_round(number, shown_row, bottle, scented) returned _
+      and number == counted.rounds + 1
+      and identical(shown_row, row)
+      and bottle == counted.bottle
       and last read_pick returned entered
       and entered is some(pick)
       and is_right == (pick == scented)
   }
+
+  // The pick is asked for after the round is shown, and a pick that's entered counts once.
+  claim before read_pick(_) { show_round returned _ and read_pick never called }
+  claim if succeeds {
+    Staircase.record.calls.size == (if result { 1 } else { 0 })
+      and last read_pick returned entered
+      and result == (entered is not none)
+  }
+
+  claim never uses Stdout except [show_round, read_pick]
 
   // Whatever the bottles' numbers, a miss is followed by more of the material if the row has a
   // stronger bottle, and only a second right answer in a row is followed by less.
@@ -94,20 +108,43 @@ fn play_round(row: Row, edit stairs: Staircase, edit input: io.Reader) -> Bool {
 
   // Evening out the blotters or avoiding repeats would look more random, but would give them away.
   scented = Blotter.all[Random.below(3)]
-  show_round(stairs.rounds + 1, row.label(stairs.bottle), scented)
+  show_round(stairs.rounds + 1, row, stairs.bottle, scented)
   pick = read_pick(edit input) else return false
   stairs.record(pick == scented)
   true
 }
 
-fn show_round(number: Int, bottle: Str, scented: Blotter) {
+fn show_round(number: Int, row: Row, bottle: Int, scented: Blotter) {
+  require 0 <= bottle < row.strengths.size
+
+  // The screen has this bottle's number and strength, and the other two blotters get none of it.
+  claim if succeeds {
+    (dipped, others) = match scented {
+      :a => ("A", "B and C")
+      :b => ("B", "A and C")
+      :c => ("C", "A and B")
+    }
+
+    io.printed()
+      == "\nRound {number}: dip {dipped} in bottle {bottle + 1} ".bytes
+        + "({percent(row.strengths[bottle])}), and {others} in plain solvent.\n".bytes
+  }
+
   plain = Blotter.all.filter(blotter => blotter != scented).map(blotter => blotter.letter)
-  io.write_stdout("\nRound {number}: dip {scented.letter} in {bottle}, ")
+  io.write_stdout("\nRound {number}: dip {scented.letter} in {row.label(bottle)}, ")
   io.write_stdout("and {plain.join(" and ")} in plain solvent.\n")
 }
 
 // Asks until it gets a blotter's letter, so that a stray key never counts as a miss.
 fn read_pick(edit input: io.Reader) -> Blotter? {
+  // The pick is the latest reply, and only a reply that stops the test gives none.
+  claim if succeeds {
+    last ask returned reply and match result {
+      some(pick) => reply is some(typed) and typed == pick.name
+      none => reply is none
+    }
+  }
+
   loop {
     reply = try ask(edit input, "Which did the perfumer pick? ")
     if Blotter.from_name(reply) is some(pick) { return pick }

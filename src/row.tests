@@ -30,6 +30,11 @@ test "a label has the bottle's number and its strength in plain digits" {
   expect row.label(1) == "bottle 2 (0.000000025%)"
 }
 
+test "a strength reads back exactly as it's written" (strength: Strength) {
+  expect percent(strength).strip_suffix("%") is some(digits) and digits.to_float() == strength
+  expect not percent(strength).contains("e")
+}
+
 test "levels are logarithms, down to the smallest strength that can be written" {
   row = Row.of([100.0, 1.0, 0.03, 5e-324])
   expect [0, 1, 2, 3].map(bottle => row.level(bottle)) == [200, 0, -152, -32331]
