@@ -28,11 +28,28 @@ pub fn run_test(row: Row, rest_time: Duration, edit stairs: Staircase) {
   claim stairs.tallies.size == row.strengths.size
   claim never uses show_round except [play_round]
 
+  // Each round takes up the staircase as the one before left it, and nothing else changes it.
+  claim before play_round(played_row, played, _) {
+    identical(played_row, row) and is_as_played(played, old stairs)
+  }
+
+  claim if succeeds { is_as_played(stairs, old stairs) }
+
   var input = io.stdin()
   io.write_stdout("{briefing}It takes about 30 rounds, and never more than {max_rounds}.\n")
   while not stairs.is_over() {
+    invariant is_as_played(stairs, old stairs)
+
     if is_rest_due(stairs.rounds) and not rest(rest_time, edit input) { return }
     if not play_round(row, edit stairs, edit input) { return }
+  }
+}
+
+spec fn is_as_played(stairs: Staircase, start: Staircase) -> Bool {
+  if play_round never called {
+    stairs == start
+  } else {
+    last play_round(_, latest, _) returned _ and stairs == latest
   }
 }
 
@@ -77,6 +94,7 @@ fn play_round(row: Row, edit stairs: Staircase, edit input: io.Reader) -> Bool {
   // entered is the blotter that was shown.
   claim before Staircase.record(counted, is_right) {
     last show_round(number, shown_row, bottle, scented) returned _
+      and counted == old stairs
       and number == counted.rounds + 1
       and identical(shown_row, row)
       and bottle == counted.bottle
@@ -91,6 +109,15 @@ fn play_round(row: Row, edit stairs: Staircase, edit input: io.Reader) -> Bool {
     Staircase.record.calls.size == (if result { 1 } else { 0 })
       and last read_pick returned entered
       and result == (entered is not none)
+  }
+
+  // Nothing else changes the staircase, or writes to the screen.
+  claim if succeeds {
+    if result {
+      last Staircase.record(counted, _) returned _ and stairs == counted
+    } else {
+      stairs == old stairs
+    }
   }
 
   claim never uses Stdout except [show_round, read_pick]

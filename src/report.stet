@@ -2,8 +2,14 @@
 import unicode
 import ./fit { Estimate }
 import ./row { Level, Row, levels_per_decade, percent }
+import ./staircase { Staircase }
 import ./tally { Tally }
 import ./verdict { Reason, Verdict }
+
+pub fn heading(stairs: Staircase) -> Text {
+  ending = if stairs.is_over() { "The test is over" } else { "The test was stopped" }
+  "\n{ending} after {stairs.rounds.with_noun("round", "rounds")}.\n\n"
+}
 
 // Lists every bottle of the row, with the answers for those that were given.
 pub fn score_sheet(row: Row, tallies: [Tally]) -> Text {
