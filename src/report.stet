@@ -26,6 +26,33 @@ pub fn score_sheet(row: Row, tallies: [Tally]) -> Text {
 }
 
 pub fn conclusion(row: Row, verdict: Verdict) -> Text {
+  // A threshold is given just if one was found, and each number is the estimate's own.
+  claim match verdict {
+    :found(estimate) => {
+      low = if estimate.low >= row.weakest_level() {
+        rounded(estimate.low).bytes
+      } else {
+        "below the weakest bottle".bytes
+      }
+
+      high = if estimate.high <= row.strongest_level() {
+        rounded(estimate.high).bytes
+      } else {
+        "above the strongest bottle".bytes
+      }
+
+      result.bytes
+        == "Threshold: {rounded(estimate.threshold)} ".bytes
+          + "(smelled half of the time, not counting lucky guesses)\n".bytes
+          + "Plausible range: from ".bytes
+          + low
+          + " to ".bytes
+          + high
+          + " (about 9 chances in 10)\n".bytes
+    }
+    :not_found(reason) => result == "Threshold not found: {explanation(reason)}\n"
+  }
+
   match verdict {
     :found(estimate) => finding(row, estimate)
     :not_found(reason) => "Threshold not found: {explanation(reason)}\n"

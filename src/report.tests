@@ -37,3 +37,12 @@ test "levels are written in two digits, within 5% of their value" {
       and (written / 10.0.pow(F64(level) / 100.0)).is_near(1.0, 0.05)
   }
 }
+
+test "rounding keeps levels in order, so a printed threshold is in its printed range" {
+  var lower = 0.0
+  for level in -1200..=200 {
+    written = rounded(level).trim_suffix("%").to_float() else panic("not a number")
+    expect written >= lower
+    lower = written
+  }
+}

@@ -36,6 +36,29 @@ pub fn judge(row: Row, stairs: Staircase) -> Verdict {
     tallies[tallies.size - 1].right == 0 or tallies[tallies.size - 1].missed > 0
   }
 
+  // A nose that fails at the strongest bottle is never given one.
+  claim if succeeds and result is :found(_) { tallies[0].missed < tallies[0].right + 4 }
+
+  // The threshold is the fit's, for these answers.
+  claim before fit.estimate(fitted_row, fitted) { identical(fitted_row, row) and fitted == tallies }
+  claim if succeeds and result is :found(estimate) { last fit.estimate returned estimate }
+
+  // A threshold is only refused for a reason that's true.
+  claim if succeeds and result is :not_found(reason) {
+    match reason {
+      :stopped_too_soon => not stairs.is_over() and stairs.turns < 4
+      :guessing => {
+        tallies.sum(tally => tally.right - tally.missed) < 7
+          or tallies[0].missed >= tallies[0].right + 4
+      }
+      :never_missed => any at, tally in tallies {
+        tally.right > 0 and every other in at..tallies.size { tallies[other].missed == 0 }
+      }
+      :above_row => last fit.estimate returned fitted and fitted.threshold > row.strongest_level()
+      :below_row => last fit.estimate returned fitted and fitted.threshold < row.weakest_level()
+    }
+  }
+
   if not stairs.is_over() and stairs.turns < turns_for_early_stop {
     return :not_found(:stopped_too_soon)
   }
