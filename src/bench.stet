@@ -23,7 +23,7 @@ const briefing = """
 
 // Plays rounds until the test is over, or the assistant stops it.
 pub fn run_test(row: Row, rest_time: Duration, edit stairs: Staircase) {
-  require stairs.tallies.size == row.strengths.size
+  require stairs.tallies.size == row.strengths.size and stairs.rounds == 0
 
   claim stairs.tallies.size == row.strengths.size
   claim never uses show_round except [play_round]
@@ -35,10 +35,26 @@ pub fn run_test(row: Row, rest_time: Duration, edit stairs: Staircase) {
 
   claim if succeeds { is_as_played(stairs, old stairs) }
 
+  // The test goes on until it's over or the assistant stops it, and no further.
+  claim before play_round(_, played, _) { not played.is_over() and play_round never returned false }
+  claim if succeeds {
+    stairs.is_over() or play_round returned false or rest returned false
+  }
+
+  claim play_round.calls.size <= 50
+
+  // No round is played until the nose has had a whole rest for every ten rounds before it.
+  claim before rest(time, _) { time == rest_time }
+  claim before play_round(_, played, _) {
+    rest.calls.size == played.rounds / 10 and rest never returned false
+  }
+
   var input = io.stdin()
   io.write_stdout("{briefing}It takes about 30 rounds, and never more than {max_rounds}.\n")
   while not stairs.is_over() {
     invariant is_as_played(stairs, old stairs)
+    invariant play_round.calls.size == stairs.rounds and play_round never returned false
+    invariant rest.calls.size == max(stairs.rounds - 1, 0) / 10 and rest never returned false
 
     if is_rest_due(stairs.rounds) and not rest(rest_time, edit input) { return }
     if not play_round(row, edit stairs, edit input) { return }
@@ -60,13 +76,19 @@ fn is_rest_due(rounds_played: Int) -> Bool {
 // Returns false if the assistant stops the test. This waits for Enter and doesn't sleep, so that
 // keys that are pressed during the rest can't be taken for the next round's pick.
 fn rest(time: Duration, edit input: io.Reader) -> Bool {
+  // A rest only ends once the clock has moved on by all of its time.
+  claim if succeeds and result and time > 0s {
+    last Clock.monotonic returned now
+      and any Clock.monotonic() returned start { now - start >= time }
+  }
+
   if time == 0s { return true }
 
-  ends = Clock.monotonic() + time
+  started = Clock.monotonic()
   io.write_stdout("\nTime to rest for {in_words(time)}, in fresh air and away from the bottles.\n")
   loop {
     if ask(edit input, "Press Enter when the rest is over. ") is none { return false }
-    left = ends - Clock.monotonic()
+    left = time - (Clock.monotonic() - started)
     if left <= 0s { return true }
     io.write_stdout("Not yet: {in_words(left)} to go.\n")
   }
