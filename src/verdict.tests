@@ -1,4 +1,6 @@
+import random
 import ./helpers { after }
+import ./model
 
 fn verdict(answers: Str) -> Verdict { judge(Row.standard(), after(answers)) }
 
@@ -38,4 +40,33 @@ test "a test that's stopped by hand needs four turns" {
   expect verdict("") == :not_found(:stopped_too_soon)
   expect verdict("+".repeat(8) + "-++-") == :not_found(:stopped_too_soon)
   expect verdict("+".repeat(8) + "-++-++") is :found(_)
+}
+
+// Plays the model's answers, checks each round against it, and returns the verdict.
+fn replay(sitting: model.Sitting) -> Verdict {
+  row = sitting.row()
+  var stairs = Staircase.new(row)
+  for round in sitting.rounds {
+    expect not stairs.is_over() and stairs.bottle == round.bottle
+    stairs.record(round.is_right)
+  }
+
+  expect stairs.is_over() == sitting.is_over() and stairs.turns == sitting.turns()
+  expect stairs.tallies == sitting.tallies()
+  judge(row, stairs)
+}
+
+test "the bottles, the ending and the verdict are the plain model's" {
+  set_time_limit(120s)
+  var rng = random.new(1), reasons = List<Reason>(), found = 0, longest = 0
+  for _ in 0..1500 {
+    sitting = model.random_sitting(edit rng)
+    outcome = replay(sitting)
+    expect outcome == sitting.verdict()
+    if outcome is :not_found(reason) { reasons.push_unique(reason) } else { found += 1 }
+    if sitting.rounds.size == 50 { longest += 1 }
+  }
+
+  // The made-up tests have to reach every ending for this to show much.
+  expect reasons.size == Reason.all.size and found >= 300 and longest >= 100
 }

@@ -1,0 +1,102 @@
+// A slow, plain model of a test, written from README.md and NOTES.md. It keeps only the rounds, and
+// works everything else out from them. Apart from the fit, it mustn't call the code that it checks.
+import random
+import ./fit
+import ./row { Row, Strength }
+import ./tally { Tally }
+import ./verdict { Verdict }
+
+pub data Round { bottle: Int, is_right: Bool }
+pub data Sitting { bottles: Size, rounds: List<Round> = [] }
+
+// The row goes 5%, 2%, 1%, 0.5% and so on.
+pub fn strength_text(bottle: Int) -> Text {
+  digit = [5, 2, 1][bottle % 3]
+  if bottle < 3 { "{digit}" } else { "0.{"0".repeat(bottle / 3 - 1)}{digit}" }
+}
+
+pub fn Sitting.row(self) -> Row {
+  Row.of(List.filled_by(@bottles, at => Strength(strength_text(at).to_float() else 0.0)))
+}
+
+// Returns how many right answers have just been given at this bottle, with nothing between them.
+fn Sitting.streak_at(self, bottle: Int) -> Int {
+  before = @rounds.find_last_where(round => round != Round { bottle, is_right: true }) else -1
+  @rounds.size - 1 - before
+}
+
+pub fn Sitting.next_bottle(self) -> Int {
+  latest = @rounds.last() else return (@bottles - 1) / 2
+  if not latest.is_right { return max(latest.bottle - 1, 0) }
+  if @streak_at(latest.bottle) >= 2 { return min(latest.bottle + 1, @bottles - 1) }
+  latest.bottle
+}
+
+pub fn Sitting.turns(self) -> Int {
+  var path = @rounds.map(round => round.bottle) + [@next_bottle()]
+  path.dedup()
+  var turns = 0
+  for at in 2..max(path.size, 2) {
+    if path[at] == path[at - 2] { turns += 1 }
+  }
+
+  turns
+}
+
+pub fn Sitting.tallies(self) -> List<Tally> {
+  List.filled_by(@bottles, bottle => Tally {
+    right: @rounds.count(round => round == Round { bottle, is_right: true }),
+    missed: @rounds.count(round => round == Round { bottle, is_right: false }),
+  })
+}
+
+fn lead(rounds: [Round]) -> Int {
+  rounds.sum(round => if round.is_right { 1 } else { -1 })
+}
+
+fn Sitting.failed_at_strongest(self) -> Bool {
+  lead(@rounds.filter(round => round.bottle == 0)) <= -4
+}
+
+pub fn Sitting.is_over(self) -> Bool {
+  (@turns() >= 10 and lead(@rounds) >= 7)
+    or @streak_at(@bottles - 1) == 6
+    or @failed_at_strongest()
+    or @rounds.size == 50
+}
+
+pub fn Sitting.verdict(self) -> Verdict {
+  if not @is_over() and @turns() < 4 { return :not_found(:stopped_too_soon) }
+  if lead(@rounds) < 7 or @failed_at_strongest() { return :not_found(:guessing) }
+
+  weakest = @rounds.map(round => round.bottle).max() else panic("there were rounds")
+  if not @rounds.has(Round { bottle: weakest, is_right: false }) {
+    return :not_found(:never_missed)
+  }
+
+  row = @row()
+  estimate = fit.estimate(row, @tallies())
+  strength = 10.0.pow(F64(estimate.threshold) / 100.0)
+
+  // The estimate is on a grid, whose nearest point to a bottle may be 1.2% away from it.
+  if strength > row.strengths[0] * 1.012 { return :not_found(:above_row) }
+  if strength < row.strengths[@bottles - 1] / 1.012 { return :not_found(:below_row) }
+  :found(estimate)
+}
+
+// Makes up a test, on a short row or a long one. The perfumer does better at the strong bottles or
+// doesn't, and one test in four is stopped by hand unless it ends first.
+pub fn random_sitting(edit rng: random.Rng) -> Sitting {
+  var sitting = Sitting { bottles: [2, 3, 6, 10, 13, 30][rng.below(6)] }
+  first_weak = rng.below(sitting.bottles + 1)
+  when_strong = [0.55, 0.7, 0.9, 1.0][rng.below(4)]
+  when_weak = [0.0, 0.33, 0.6][rng.below(3)]
+  most_rounds = if rng.chance(0.25) { rng.below(50) } else { 99 }
+  while not sitting.is_over() and sitting.rounds.size < most_rounds {
+    bottle = sitting.next_bottle()
+    is_right = rng.chance(if bottle < first_weak { when_strong } else { when_weak })
+    sitting.rounds.push(Round { bottle, is_right })
+  }
+
+  sitting
+}
