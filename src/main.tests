@@ -1,7 +1,9 @@
 // These tests run the real main on a simulated machine.
+import random
 import tasks
 import server/scenarios { HostProcess, run_command, start_command }
 import ./go_math { GoMath }
+import ./model { Sitting }
 
 fn with_tool(scene: fn()) { scenarios.run(main, autostart: false, scene) }
 
@@ -50,6 +52,75 @@ test "a whole test finds the threshold" with scenarios {
       Plausible range: from below the weakest bottle to 0.05% (about 9 chances in 10)
 
       """)
+  })
+}
+
+// Gives the model's answers, and checks all that the program says between them.
+fn play(sitting: Sitting, sniff: HostProcess, edit rng: random.Rng) {
+  var seen = screen(sniff).cut_text("\nRound 1:").0.size
+  for played, round in sitting.rounds {
+    if played > 0 and played % 10 == 0 {
+      expect screen(sniff)[seen..].starts_with("\nTime to rest for 5 seconds")
+      seen = sniff.stdout().size
+      _ = tasks.sleep(5s)
+      sniff.type_text("\n")
+    }
+
+    (scented, _) = instruction(sniff)
+    plain = ["A", "B", "C"].filter(letter => letter != scented)
+    expect sniff.stdout()[seen..]
+      == "\nRound {played + 1}: dip {scented} in bottle {round.bottle + 1} "
+        + "({model.strength_text(round.bottle)}%), and {plain[0]} and {plain[1]} in plain solvent.\n"
+        + "Which did the perfumer pick? "
+    seen = sniff.stdout().size
+    sniff.type_text(if round.is_right { "{scented}\n" } else { "{plain[rng.below(2)]}\n" })
+  }
+
+  if not sitting.is_over() { sniff.type_text("q\n") }
+}
+
+// Returns the score sheet's lines, with one space between their words.
+fn sheet_lines(sitting: Sitting) -> List<Text> {
+  var lines: List<Text> = ["Bottle Strength Right"]
+  for bottle, tally in sitting.tallies() {
+    tries = tally.right + tally.missed
+    score = if tries > 0 { " {tally.right} of {tries}" } else { "" }
+    lines.push("{bottle + 1} {model.strength_text(bottle)}%{score}")
+  }
+
+  lines
+}
+
+fn expect_like_model(sitting: Sitting, edit rng: random.Rng) {
+  var strengths = List.filled_by(sitting.bottles, bottle => model.strength_text(bottle))
+  rng.shuffle(edit strengths)
+  sniff = start_command("--rest 5s {strengths.join(" ")}")
+  play(sitting, sniff, edit rng)
+  expect sniff.wait_for_exit(1s) == if sitting.verdict() is :found(_) { 0 } else { 1 }
+
+  shown = sniff.stdout()
+  [ending, sheet, conclusion] = (shown.cut_text("\nThe test ").1 else "").split_text("\n\n").list()
+    else panic("the result has three parts")
+  how = if sitting.is_over() { "is over" } else { "was stopped" }
+  expect ending == "{how} after {sitting.rounds.size.with_noun("round", "rounds")}."
+  expect sheet.lines().map(line => line.words().list().join(" ")) == sheet_lines(sitting)
+  expect conclusion == report.conclusion(sitting.row(), sitting.verdict())
+  expect shown.count("Threshold") == 1 and sniff.stderr() == ""
+}
+
+test "each round on the screen, the result and the exit code are the plain model's" with scenarios {
+  set_time_limit(120s)
+  with_tool(() => {
+    var rng = random.new(2), verdicts = Set<Text>(), longest = 0
+    for _ in 0..150 {
+      sitting = model.random_sitting(edit rng)
+      expect_like_model(sitting, edit rng)
+      verdicts.add(if sitting.verdict() is :not_found(reason) { reason.name } else { "found" })
+      if sitting.rounds.size == 50 { longest += 1 }
+    }
+
+    // The made-up tests have to reach all six verdicts, and the last round, for this to show much.
+    expect verdicts.size == 6 and longest >= 10
   })
 }
 
