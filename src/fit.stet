@@ -39,15 +39,25 @@ pub fn smelled_rate(tally: Tally) -> Rate {
 
 // What one bottle says about the curve.
 type Point { level: Level, tally: Tally, score: F64 }
+  // Its score is finite, and on the side of the threshold that its answers are clearly on.
+  claim @tally.tries() > 0 and -2.6 < @score < 2.6
+  claim if @tally.missed == 0 { @score > 0.5 }
+  claim if @tally.missed >= 2 * @tally.right { @score < -0.5 }
 
 // Returns how badly a line with this score at the point's level fits the point, as a chi-square.
 fn Point.misfit(self, line_score: F64) -> F64 {
+  // A perfect score of any length never counts against a line for running above it, and nor does a
+  // score that's no better than luck for running below it.
+  claim if @tally.missed == 0 and line_score >= @score { result == 0.0 }
+  claim if @tally.missed >= 2 * @tally.right and line_score <= @score { result == 0.0 }
+
   // A perfect score only says "at least this high", however far above the threshold the bottle is.
   // Taken at face value it would flatten the line. In the same way, a score that's no better than
   // luck only says "at most this high".
   lowest = if @tally.missed >= 2 * @tally.right { @score } else { -score_limit }
   highest = if @tally.missed == 0 { @score } else { score_limit }
   expected = line_score.clamp(lowest, highest)
+  if expected == @score { return 0.0 }
 
   // The precision varies along the way from one score to the other, so it's taken halfway.
   F64(@tally.tries()) * precision((@score + expected) / 2.0) * (@score - expected).powi(2)

@@ -1,4 +1,7 @@
+import random
 import ./helpers { after }
+import ./model
+import ./tally { Count, max_rounds }
 
 test "lucky guesses are taken out of a rate" {
   expect smelled_rate(Tally { right: 3, missed: 6 }) == 50
@@ -47,6 +50,50 @@ test "a perfect score just above the threshold can only lower the top of the ran
   (before, found) = (fitted(clear_answers()), fitted(tallies))
   expect before.threshold - 5 <= found.threshold <= before.threshold
   expect (found.low - before.low).abs() <= 5 and before.high - 20 <= found.high <= before.high
+}
+
+fn perfect_point(level: Level, length: Count) -> Point {
+  tally = Tally { right: length }
+  Point { level, tally, score: normal.score(smelled_rate(tally)) }
+}
+
+test "a perfect score of any length only ever favors a lower threshold" {
+  for length in 1..=max_rounds {
+    points = [perfect_point(0, length)]
+
+    // Far enough below the bottle, it has no say at all.
+    for threshold in -400..=-240 { expect weight(points, threshold) == weight([], threshold) }
+    for threshold in -240..=300 {
+      expect weight(points, threshold) >= weight(points, threshold + 1)
+    }
+
+    // But it isn't ignored, and it never rules a threshold out altogether.
+    expect 0.0 < weight(points, 300) < 0.6 * weight([], 300)
+  }
+}
+
+test "whatever the other answers, a perfect score above the range leaves the threshold in it" {
+  set_time_limit(120s)
+  var rng = random.new(1), tried = 0
+  while tried < 40 {
+    sitting = model.random_sitting(edit rng)
+    :found(before) = sitting.verdict() else continue
+    (row, answers) = (sitting.row(), sitting.tallies())
+    closed = List
+      .filled_by(answers.size, bottle => bottle)
+      .filter(bottle => answers[bottle].tries() == 0 and row.level(bottle) > before.high)
+    if closed.is_empty() { continue }
+
+    tried += 1
+    for length in 1..=max_rounds {
+      var tallies = copy answers
+      tallies[closed[rng.below(closed.size)]] = Tally { right: length }
+      found = estimate(row, tallies)
+
+      // More right answers can't make the nose look worse, beyond favoring a steeper curve.
+      expect before.low <= found.threshold <= before.threshold + 5 and found.high <= before.high
+    }
+  }
 }
 
 test "two lucky guesses at a weak bottle, or a slip at a strong one, hardly move the threshold" {

@@ -2,6 +2,7 @@
 import random
 import ./row { Row, Strength }
 import ./staircase { Staircase }
+import ./tally { Tally }
 import ./verdict { Verdict, judge }
 
 // The threshold and the spread are in tenfold steps from 1%. `slips` is the share of the rounds in
@@ -13,14 +14,16 @@ fn Nose.is_right(self, strength: F64, edit rng: random.Rng) -> Bool {
   smells_it or rng.below(3) == 0
 }
 
-fn Nose.sit(self, row: Row, edit rng: random.Rng) -> Verdict {
+fn Nose.play(self, row: Row, edit rng: random.Rng) -> Staircase {
   var stairs = Staircase.new(row)
   while not stairs.is_over() {
     stairs.record(@is_right(row.strengths[stairs.bottle], edit rng))
   }
 
-  judge(row, stairs)
+  stairs
 }
+
+fn Nose.sit(self, row: Row, edit rng: random.Rng) -> Verdict { judge(row, @play(row, edit rng)) }
 
 fn count_found(nose: Nose, sittings: Int) -> Int {
   var rng = random.new(1), found = 0
@@ -57,6 +60,23 @@ test "the range usually holds the true threshold, and is narrow enough to be of 
   // On average, it's within a factor of two, and the range covers about one tenfold step.
   expect distance / F64(found) < 0.3 and (error / F64(found)).abs() < 0.15
   expect width / F64(found) < 1.2
+}
+
+test "the estimate is as good after a perfect score, short or long" {
+  set_time_limit(120s)
+  length = each(2, 4, 6, 8, 10, 12)
+  var rng = random.new(1), found = 0, held = 0, distance = 0.0
+  while found < 200 {
+    nose = Nose { threshold: -2.7 + 3.0 * rng.float(), spread: 0.5, slips: 0.02 }
+    stairs = nose.play(Row.standard(), edit rng)
+    if not stairs.tallies.has(Tally { right: length }) { continue }
+    :found(estimate) = judge(Row.standard(), stairs) else continue
+    found += 1
+    if F64(estimate.low) <= nose.threshold * 100.0 <= F64(estimate.high) { held += 1 }
+    distance += (F64(estimate.threshold) / 100.0 - nose.threshold).abs()
+  }
+
+  expect held * 100 >= found * 85 and distance / F64(found) < 0.3
 }
 
 test "fewer than 1 in 100 guessers are given a threshold" {
