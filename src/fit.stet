@@ -83,8 +83,13 @@ pub fn estimate(row: Row, tallies: [Tally]) -> Estimate {
 
   claim if succeeds { result.low <= result.threshold <= result.high }
 
+  // Every line is weighed against each bottle that was given, once, at that bottle's own strength.
+  claim before weight(points, _) { are_points_of(points, row, tallies) }
+
   var points = List<Point>()
   for bottle, tally in tallies {
+    invariant are_points_of(points, row, tallies[..bottle])
+
     if tally.tries() == 0 { continue }
     points.push(Point { level: row.level(bottle), tally, score: normal.score(smelled_rate(tally)) })
   }
@@ -102,6 +107,18 @@ pub fn estimate(row: Row, tallies: [Tally]) -> Estimate {
   middle = low + steps_to_reach(running_totals[low..], 0.5 * total)
   high = middle + steps_to_reach(running_totals[middle..], 0.95 * total)
   Estimate { low: first + low, threshold: first + middle, high: first + high }
+}
+
+spec fn are_points_of(points: [Point], row: Row, tallies: [Tally]) -> Bool {
+  points.size == tallies.count(tally => tally.tries() > 0)
+    and tallies.size <= row.strengths.size
+    and every bottle, tally in tallies {
+      at = tallies[..bottle].count(stronger => stronger.tries() > 0)
+      tally.tries() == 0
+        or (at < points.size
+          and points[at].tally == tally
+          and points[at].level == row.level(bottle))
+    }
 }
 
 fn steps_to_reach(running_totals: [F64], share: F64) -> Size {
