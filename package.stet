@@ -4,4 +4,8 @@ stet 55 sha384:26ddffcae810c9e652173bd82c143449b901fbec22662ef3d37be99e9c436ea6b
 limits src/main.stet
   may run nothing
 
+  // A stand-in for one of these could make the draws predictable, skip a rest or change the screen,
+  // and every claim about their calls would still hold.
+  nobody may use Random.implement, Clock.implement, Stdin.implement, Stdout.implement
+
 foreign src/go_math sandboxed
