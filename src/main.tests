@@ -145,6 +145,23 @@ test "a reply that isn't a letter counts for nothing, and the round stays as it 
   })
 }
 
+test "nor does a reply that only begins with a letter, or with q" with scenarios {
+  stray = each("aa", "b b", "c.", "qa", "quit")
+  with_tool(() => {
+    stopped = run_command("", input: "{stray}\n")
+    expect stopped.stdout.count("Type A, B or C") == 1
+    expect stopped.stdout.contains("stopped after 0 rounds")
+  })
+}
+
+test "the assistant is told how to keep the test blind before the first round" with scenarios {
+  with_tool(() => {
+    (briefing, _) = screen(start_command("")).cut_text("Round 1:")
+    expect briefing.contains("Keep this screen and the bottles out of the perfumer's sight.")
+    expect briefing.contains("in the order A, B, C") and briefing.contains("Don't say whether")
+  })
+}
+
 test "the end of the input stops the test, as q does" with scenarios {
   with_tool(() => {
     stopped = run_command("", input: each("", "q\n"))

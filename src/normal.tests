@@ -17,3 +17,12 @@ test "a rate that's in the table has to match its entry" {
   GoMath.erfinv.answer_next(each(0.8414, 0.8418) / 2.0.sqrt())
   expect score(800) fails BadScore { rate: 800, .. }
 }
+
+// No two neighbors in the table are as far apart as this.
+test "at every rate, an answer that's off by 0.45 is refused" {
+  error = each(0.45, -0.45)
+  for rate in 5..=995 {
+    GoMath.erfinv.answer_next((score(rate) + error) / 2.0.sqrt())
+    expect score(rate) fails BadScore { .. }
+  }
+}

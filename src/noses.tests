@@ -62,6 +62,19 @@ test "the range usually holds the true threshold, and is narrow enough to be of 
   expect width / F64(found) < 1.2
 }
 
+// Such a nose could be anywhere between two bottles, and the fit's curves are all gentler than it.
+test "the range holds the threshold of a nose with no gray area more often than not" {
+  var rng = random.new(1), held = 0, distance = 0.0
+  for _ in 0..300 {
+    nose = Nose { threshold: -2.7 + 3.0 * rng.float(), spread: 0.0 }
+    :found(estimate) = nose.sit(Row.standard(), edit rng) else continue
+    if F64(estimate.low) <= nose.threshold * 100.0 <= F64(estimate.high) { held += 1 }
+    distance += (F64(estimate.threshold) / 100.0 - nose.threshold).abs()
+  }
+
+  expect held >= 180 and distance / 300.0 < 0.3
+}
+
 test "the estimate is as good after a perfect score, short or long" {
   set_time_limit(120s)
   length = each(2, 4, 6, 8, 10, 12)

@@ -30,6 +30,13 @@ test "a threshold that wasn't found comes with no number" {
   expect text.starts_with("Threshold not found: ") and not text.contains("%")
 }
 
+test "a threshold outside the row comes with advice that points toward it" {
+  expect conclusion(Row.standard(), :not_found(:above_row))
+    .ends_with("above the strongest bottle. Try stronger dilutions.\n")
+  expect conclusion(Row.standard(), :not_found(:below_row))
+    .ends_with("below the weakest bottle. Try weaker dilutions.\n")
+}
+
 test "levels are written in two digits, within 5% of their value" {
   expect [200, 0, -1, -650].map(level => rounded(level)) == ["100%", "1%", "0.98%", "0.00000032%"]
   for level in -1200..=200 {

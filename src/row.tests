@@ -18,6 +18,12 @@ test "so is a row of any length, and its levels fall with its strengths" (seed: 
   }
 }
 
+test "the standard row goes from 10% to 0.0003%, and is diluted tenfold every two bottles" {
+  row = Row.standard()
+  expect row.strengths.size == 10 and row.strengths[..2] == [10.0, 3.0]
+  for bottle in 2..10 { expect row.level(bottle) == row.level(bottle - 2) - 100 }
+}
+
 test "a row needs two bottles, and no two alike" {
   expect Row.of([]) fails :too_short
   expect Row.of([1.0]) fails :too_short
