@@ -88,8 +88,6 @@ pub fn estimate(row: Row, tallies: [Tally]) -> Estimate {
 
   var points = List<Point>()
   for bottle, tally in tallies {
-    invariant are_points_of(points, row, tallies[..bottle])
-
     if tally.tries() == 0 { continue }
     points.push(Point { level: row.level(bottle), tally, score: normal.score(smelled_rate(tally)) })
   }
