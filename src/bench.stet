@@ -82,6 +82,8 @@ fn rest(time: Duration, edit input: io.Reader) -> Bool {
       and any Clock.monotonic() returned start { now - start >= time }
   }
 
+  claim if succeeds and not result { last ask returned none }
+
   if time == 0s { return true }
 
   started = Clock.monotonic()
@@ -203,6 +205,18 @@ fn read_pick(edit input: io.Reader) -> Blotter? {
 
 // Returns the reply in lower case, or none for q or the end of the input.
 fn ask(edit input: io.Reader, prompt: Str) -> Text? {
+  // The reply is the one line that was read.
+  claim io.Reader.read_line.calls.size <= 1
+  claim if succeeds {
+    last io.Reader.read_line returned line and match line {
+      some(typed) => {
+        reply = typed.trim().lower_ascii().utf8_lossy()
+        if reply == "q" { result is none } else { result == reply }
+      }
+      none => result is none
+    }
+  }
+
   io.write_stdout(prompt)
   line = try input.read_line()
   reply = line.trim().lower_ascii().utf8_lossy()
