@@ -17,6 +17,8 @@
 5. No normal score from Go is used unless it lies between its neighbors in the program's own table.
 6. The threshold lies inside its plausible range, and that range usually holds my true threshold.
 7. The test ends, and my nose gets its rests on the way.
+8. My answer counts for the bottle that the assistant was told to use.
+9. The result that's printed, and the exit code, come from all the rounds that I played.
 
 ## Other rules
 - A row has at least two bottles and no two alike, each above 0% and at most 100%. They're numbered

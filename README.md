@@ -46,27 +46,49 @@ input or output, and 3 if a normal score from Go failed its check.
   do if the test failed at the strongest bottle.
 
 ## What's proved
-- Each round's scented blotter is one fresh draw of three from the system's random source, and
-  nothing else has a say in it. An answer counts as right just when the pick is that blotter.
-- A miss leads to the next stronger bottle and a second right answer to the next weaker one, as far
-  as the row goes. Each answer counts once, for the staircase's current bottle. The stopping rule
-  never allows a 51st round.
-- A threshold is only found if the right answers are at least seven ahead of the misses, and the
-  weakest bottle that was given was missed. It always lies in its plausible range.
-- Every score at a bottle, even a perfect one, gives a rate strictly between none and all.
+These say what a run does as long as it doesn't crash. That it doesn't is only tested.
+- **The row** has just the bottles on the command line, from the strongest to the weakest. A list of
+  valid strengths is only refused if it has fewer than two, or two alike.
+- **Each round's scented blotter** is one fresh draw of three from the system's random source, and
+  nothing else has a say in it. The round's instruction names that blotter, and the number and the
+  strength of the bottle that the answer then counts for. The answer counts once, and is right just
+  when the letter that was typed is that blotter's. Writing a strength in digits is only tested.
+- **A miss** leads to the next stronger bottle and a second right answer in a row to the next weaker
+  one, as far as the row goes. Nothing else changes the bottle.
+- **The test goes on** until the stopping rule or the assistant ends it, and never has a 51st round.
+  After every ten rounds, the next isn't shown until a whole rest has passed on the clock. When the
+  rule ends a test before round 50 is only tested.
+- **A threshold is only found** if the right answers are at least seven ahead of the misses, the
+  test didn't fail at the strongest bottle, and the weakest bottle that was given was missed. It's
+  the fit's own estimate, and lies in its plausible range. If none is found, the reason is true of
+  the answers, or of the fit's estimate.
+- **The result that's printed** is the score sheet and the verdict for all the rounds that were
+  played, and no others. It gives a threshold and a range just if one was found. Once a test has
+  begun, the exit code is 0 just if that was printed, and 1 just if a reason for finding none was.
+  The score sheet's lines, the reasons' wording and the rounding to two digits are only tested.
+- **A perfect score** of any length gives a rate strictly between none and all, and never counts
+  against a curve for running above it. Each curve is weighed against every bottle that was given,
+  at that bottle's own strength. How far a perfect score can move the estimate is only tested.
 
 ## What's checked at run time
 Each score from Go has to lie between its neighbors in the program's table, or there's no estimate.
-It's proved that no score gets around that check, and that one that passes is finite. Nothing is
-proved about Go's code, which runs in a sandbox.
+It's proved that no score gets around that check, that one that passes is finite, and that after one
+fails, the score sheet is the last thing on standard output. Nothing is proved about Go's code,
+which runs in a sandbox.
 
 ## What's only tested
-- That a threshold is found when it should be, and is accurate. For simulated noses on three
-  different rows, the range held the true threshold in 86 to 97 of 100 tests, and the estimate was
-  within a factor of two on average. The range is too hopeful for a very vague nose. It hasn't been
-  tried on real ones.
-- That a perfect score, two lucky guesses or one slip hardly move the estimate.
+- That the fit is accurate, and usually finds a threshold that's in the row. For simulated noses on
+  three different rows, the range held the true threshold in 86 to 97 of 100 tests, and the estimate
+  was within a factor of two on average. The range is too hopeful for a very vague nose, and held
+  only 63 of 100 for one that goes from nothing to certain with no gray area. It hasn't been tried
+  on real ones.
+- That a perfect score doesn't wreck the estimate. At every length from 1 to 50, one that's above
+  the range left the threshold inside it, for 40 sets of other answers. Simulated noses that made
+  one were estimated as well as the rest. Two lucky guesses or one slip are tried on one set of
+  answers, and hardly move it.
+- That whole tests go as a plain model of this page says, in each round's bottle, the ending, the
+  score sheet, the verdict and the exit code. The model shares the program's fit.
 - That the real draws show no pattern, and that guessers are seldom given a threshold.
 - That a threshold outside the row isn't reported, since that rests on the strengths' logarithms.
-- The table's entries, the other ways that a test stops, the rests, reading what's typed, and all
-  that the screen says.
+- The table's entries, reading the command line, the exit codes 2 and 3, and the rest of what the
+  screen says.
