@@ -66,9 +66,10 @@ These say what a run does as long as it doesn't crash. That it doesn't is only t
   played, and no others. It gives a threshold and a range just if one was found. Once a test has
   begun, the exit code is 0 just if that was printed, and 1 just if a reason for finding none was.
   The score sheet's lines, the reasons' wording and the rounding to two digits are only tested.
-- **A perfect score** of any length gives a rate strictly between none and all, and never counts
-  against a curve for running above it. Each curve is weighed against every bottle that was given,
-  at that bottle's own strength. How far a perfect score can move the estimate is only tested.
+- **A perfect score** of any length gives a rate strictly between none and all, and has no misfit
+  with a curve that runs at or above it. The curves' weighing is handed every bottle that was given,
+  at that bottle's own strength. The weighing itself, and so how far a perfect score can move the
+  estimate, is only tested.
 
 ## What's checked at run time
 Each score from Go has to lie between its neighbors in the program's table, or there's no estimate.

@@ -70,8 +70,8 @@ fn play(sitting: Sitting, sniff: HostProcess, edit rng: random.Rng) {
     plain = ["A", "B", "C"].filter(letter => letter != scented)
     expect sniff.stdout()[seen..]
       == "\nRound {played + 1}: dip {scented} in bottle {round.bottle + 1} "
-        + "({model.strength_text(round.bottle)}%), and {plain[0]} and {plain[1]} in plain solvent.\n"
-        + "Which did the perfumer pick? "
+        + "({model.strength_text(round.bottle)}%), and {plain[0]} and {plain[1]} in plain solvent."
+        + "\nWhich did the perfumer pick? "
     seen = sniff.stdout().size
     sniff.type_text(if round.is_right { "{scented}\n" } else { "{plain[rng.below(2)]}\n" })
   }
