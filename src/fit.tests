@@ -1,6 +1,7 @@
 import random
 import ./helpers { after }
 import ./model
+import ./row { Strength }
 import ./tally { Count, max_rounds }
 
 test "lucky guesses are taken out of a rate" {
@@ -106,6 +107,20 @@ test "two lucky guesses at a weak bottle, or a slip at a strong one, hardly move
 test "a jump from no right answers to all puts the threshold between the two bottles" {
   found = fitted(after("++-".repeat(6)).tallies)
   expect -152 < found.threshold < -100
+}
+
+test "a short test's range stays near the bottles that were given" {
+  // The weakest was 0.01%, which is level -200, and it was missed.
+  expect fitted(after("+-++-++++++-+").tallies).low >= -300
+}
+
+test "a very wide row doesn't drag the threshold below a bottle that was never picked" {
+  wide = Row.of(List.filled_by(31, at => Strength(100.0 / 10.0.powi(at))))
+  var tallies = List.filled(31, Tally {})
+  for bottle in 15..18 { tallies[bottle] = Tally { right: 2 } }
+  tallies[18] = Tally { right: 6 }
+  tallies[19] = Tally { missed: 2 }
+  expect wide.level(19) < estimate(wide, tallies).threshold < wide.level(18)
 }
 
 test "any answers at all give an estimate" (answers: List<(u8, Bool)>) {
