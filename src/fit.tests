@@ -123,6 +123,29 @@ test "a very wide row doesn't drag the threshold below a bottle that was never p
   expect wide.level(19) < estimate(wide, tallies).threshold < wide.level(18)
 }
 
+test "the estimate is the same whichever closed bottles stand in the row" {
+  set_time_limit(120s)
+  var rng = random.new(1), tried = 0
+  while tried < 300 {
+    sitting = model.random_sitting(edit rng)
+    if sitting.rounds.is_empty() { continue }
+    (row, answers) = (sitting.row(), sitting.tallies())
+
+    // Take some of the closed bottles away, and add others at either end and in between.
+    var bottles: List<(Strength, Tally)> = [(100.0, Tally {}), (1e-20, Tally {})]
+    for bottle, tally in answers {
+      strength = row.strengths[bottle]
+      if tally.tries() > 0 or rng.chance(0.5) { bottles.push((strength, tally)) }
+      if rng.chance(0.2) { bottles.push((Strength(strength * 0.9), Tally {})) }
+    }
+
+    bottles.sort_by(((strength, _)) => -strength)
+    other_row = Row.of(bottles.map(((strength, _)) => strength))
+    expect estimate(other_row, bottles.map(((_, tally)) => tally)) == estimate(row, answers)
+    tried += 1
+  }
+}
+
 test "any answers at all give an estimate" (answers: List<(u8, Bool)>) {
   var tallies = List.filled(10, Tally {})
   for (bottle, is_right) in answers.first_items(50) {
