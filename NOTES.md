@@ -31,6 +31,9 @@
 - A rest ends when Enter is pressed after its time is up. It can't be cut short, except by stopping
   the test. The half minute between rounds is only advice.
 - A range that runs past an end of the row says so, and gives no number for that end.
+- Bottles that the staircase never called for have no say in the threshold or its range. Neither goes
+  more than a tenfold step below the weakest bottle that was given, or above the one that the
+  strongest miss called for.
 - The threshold and its range are given to two significant digits.
 - The score sheet is printed even if no threshold is found, or a score from Go fails its check.
   Nothing is saved.

@@ -79,7 +79,7 @@ fn weight(points: [Point], threshold: Level) -> F64 {
 }
 
 pub fn estimate(row: Row, tallies: [Tally]) -> Estimate {
-  require tallies.size == row.strengths.size
+  require tallies.size == row.strengths.size and tallies.any(tally => tally.tries() > 0)
 
   claim if succeeds { result.low <= result.threshold <= result.high }
 
@@ -92,9 +92,7 @@ pub fn estimate(row: Row, tallies: [Tally]) -> Estimate {
     points.push(Point { level: row.level(bottle), tally, score: normal.score(smelled_rate(tally)) })
   }
 
-  // The grid runs past both ends of the row, so that a threshold out there isn't forced into it.
-  first = row.weakest_level() - levels_per_decade
-  last = row.strongest_level() + levels_per_decade
+  (first, last) = grid_ends(row, tallies)
   var running_totals = List<F64>(), total = 0.0
   for level in first..=last {
     total += weight(points, level)
@@ -105,6 +103,22 @@ pub fn estimate(row: Row, tallies: [Tally]) -> Estimate {
   middle = low + steps_to_reach(running_totals[low..], 0.5 * total)
   high = middle + steps_to_reach(running_totals[middle..], 0.95 * total)
   Estimate { low: first + low, threshold: first + middle, high: first + high }
+}
+
+// Returns the lowest and the highest threshold to weigh. They're a tenfold step past the bottles
+// that the answers point to, so that a threshold out there isn't forced in among them. They don't
+// run on to the ends of the row: the lines level off, so every far threshold keeps a little weight,
+// and a long stretch of them would outweigh the answers.
+fn grid_ends(row: Row, tallies: [Tally]) -> (Level, Level) {
+  weakest = tallies.find_last_where(tally => tally.tries() > 0) else panic("a bottle was given")
+
+  // This end goes by the misses, since a perfect score mustn't make room for a higher threshold.
+  strongest = match tallies.find_where(tally => tally.missed > 0) {
+    some(missed) => max(missed - 1, 0)
+    none => weakest
+  }
+
+  (row.level(weakest) - levels_per_decade, row.level(strongest) + levels_per_decade)
 }
 
 spec fn are_points_of(points: [Point], row: Row, tallies: [Tally]) -> Bool {

@@ -131,12 +131,17 @@ test "the estimate is the same whichever closed bottles stand in the row" {
     if sitting.rounds.is_empty() { continue }
     (row, answers) = (sitting.row(), sitting.tallies())
 
-    // Take some of the closed bottles away, and add others at either end and in between.
-    var bottles: List<(Strength, Tally)> = [(100.0, Tally {}), (1e-20, Tally {})]
+    // Take some of the closed bottles away, and add others at either end and in between. A miss
+    // calls for the next stronger bottle, so that one stays the same even if the test ended there.
+    var bottles: List<(Strength, Tally)> = [(1e-20, Tally {})]
+    if answers[0].missed == 0 { bottles.push((100.0, Tally {})) }
     for bottle, tally in answers {
       strength = row.strengths[bottle]
-      if tally.tries() > 0 or rng.chance(0.5) { bottles.push((strength, tally)) }
-      if rng.chance(0.2) { bottles.push((Strength(strength * 0.9), Tally {})) }
+      is_called_for = answers.get(bottle + 1) is some(weaker) and weaker.missed > 0
+      if tally.tries() > 0 or is_called_for or rng.chance(0.5) { bottles.push((strength, tally)) }
+      if not is_called_for and rng.chance(0.2) {
+        bottles.push((Strength(strength * 0.9), Tally {}))
+      }
     }
 
     bottles.sort_by(((strength, _)) => -strength)
@@ -146,9 +151,10 @@ test "the estimate is the same whichever closed bottles stand in the row" {
   }
 }
 
-test "any answers at all give an estimate" (answers: List<(u8, Bool)>) {
-  var tallies = List.filled(10, Tally {})
-  for (bottle, is_right) in answers.first_items(50) {
+test "any answers at all give an estimate" (first: (u8, Bool), others: List<(u8, Bool)>) {
+  var tallies = List.filled(10, Tally {}), answers: List<(u8, Bool)> = [first]
+  answers.extend(others.first_items(49))
+  for (bottle, is_right) in answers {
     edit tally = tallies[Int(bottle) % 10]
     if is_right { tally.right += 1 } else { tally.missed += 1 }
   }
