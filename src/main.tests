@@ -55,6 +55,15 @@ test "a whole test finds the threshold" with scenarios {
   })
 }
 
+test "a sure nose that's near the top of a long row isn't told that it's guessing" with scenarios {
+  // The test starts in the middle, so it takes nine misses to get to 2.5%.
+  halvings = List.filled_by(24, at => "{10.0 / 2.0.powi(at)}")
+  with_tool(() => {
+    sniff = sit(halvings.join(" "), 2.5)
+    expect sniff.wait_for_exit(1s) == 0 and sniff.stdout().contains("Threshold: 1.")
+  })
+}
+
 // Gives the model's answers, and checks all that the program says between them.
 fn play(sitting: Sitting, sniff: HostProcess, edit rng: random.Rng) {
   var seen = screen(sniff).cut_text("\nRound 1:").0.size
