@@ -54,7 +54,7 @@ fn lead(rounds: [Round]) -> Int {
   rounds.sum(round => if round.is_right { 1 } else { -1 })
 }
 
-fn Sitting.failed_at_strongest(self) -> Bool {
+pub fn Sitting.failed_at_strongest(self) -> Bool {
   lead(@rounds.filter(round => round.bottle == 0)) <= -4
 }
 

@@ -1,5 +1,6 @@
 // Whole tests of simulated perfumers, whose true thresholds are known.
 import random
+import ./guessing { looks_like_guessing }
 import ./row { Row, Strength }
 import ./staircase { Staircase }
 import ./tally { Tally }
@@ -94,6 +95,22 @@ test "the estimate is as good after a perfect score, short or long" {
 
 test "fewer than 1 in 100 guessers are given a threshold" {
   expect count_found(Nose { threshold: 99.0, spread: 0.5 }, 5000) < 50
+}
+
+test "nor do more than that ever seem to beat luck, on any row, even for a round" {
+  set_time_limit(120s)
+  row = row_of_steps(2.0, each(2, 10, 30, 100))
+  var rng = random.new(1), lucky = 0
+  for _ in 0..30_000 {
+    var stairs = Staircase.new(row)
+    while not stairs.is_over() and looks_like_guessing(stairs.tallies) {
+      stairs.record(rng.below(3) == 0)
+    }
+
+    if not looks_like_guessing(stairs.tallies) { lucky += 1 }
+  }
+
+  expect lucky < 300
 }
 
 test "a threshold that's ten times outside the row is seldom found inside it" {

@@ -70,3 +70,30 @@ test "the bottles, the ending and the verdict are the plain model's" {
   // The made-up tests have to reach every ending for this to show much.
   expect reasons.size == Reason.all.size and found >= 300 and longest >= 100
 }
+
+// Returns the chance that a guesser gets at least this many right in this many tries.
+fn chance_by_luck(right: Int, tries: Int) -> F64 {
+  var exactly = (2.0 / 3.0).powi(tries), chance = 0.0
+  for count in 0..=tries {
+    if count >= right { chance += exactly }
+    exactly *= F64(tries - count) / F64(count + 1) / 2.0
+  }
+
+  chance
+}
+
+test "answers that luck can't explain aren't called guessing, whatever was missed at weaker bottles" {
+  set_time_limit(120s)
+  var rng = random.new(1), tried = 0
+  while tried < 1500 {
+    sitting = model.random_sitting(edit rng)
+    cutoff = rng.below(sitting.bottles)
+    strong = sitting.rounds.filter(round => round.bottle <= cutoff)
+    if chance_by_luck(strong.count(round => round.is_right), strong.size) > 1e-7 { continue }
+
+    // A nose that then gave out altogether has its own test.
+    if sitting.failed_at_strongest() { continue }
+    expect replay(sitting) != :not_found(:guessing)
+    tried += 1
+  }
+}
