@@ -41,9 +41,10 @@ input or output, and 3 if a normal score from Go failed its check.
   fit the scores, and a perfect score only counts as "at least this high". The threshold is the
   middle of that weight, and the range holds 90% of it.
 - **The threshold isn't found** if the answers look like guessing, if the weakest bottle that was
-  given was never missed, or if the fit puts it outside the row. Answers look like guessing unless
-  the right ones are seven ahead of the misses, which under 1 in 100 guessers ever manage. They also
-  do if the test failed at the strongest bottle.
+  given was never missed, or if the fit puts it outside the row. Answers look like guessing if they
+  don't beat luck, or if the test failed at the strongest bottle.
+- **Answers beat luck** if the right ones are seven ahead of the misses, or fifteen ahead counting
+  only some bottle and all the stronger ones. Under 1 in 100 guessers ever manage either.
 
 ## What's proved
 These say what a run does as long as it doesn't crash. That it doesn't is only tested.
@@ -58,10 +59,10 @@ These say what a run does as long as it doesn't crash. That it doesn't is only t
 - **The test goes on** until the stopping rule or the assistant ends it, and never has a 51st round.
   After every ten rounds, the next isn't shown until a whole rest has passed on the clock. When the
   rule ends a test before round 50 is only tested.
-- **A threshold is only found** if the right answers are at least seven ahead of the misses, the
-  test didn't fail at the strongest bottle, and the weakest bottle that was given was missed. It's
-  the fit's own estimate, and lies in its plausible range. If none is found, the reason is true of
-  the answers, or of the fit's estimate.
+- **A threshold is only found** if the answers beat luck by one of the two leads above, the test
+  didn't fail at the strongest bottle, and the weakest bottle that was given was missed. It's the
+  fit's own estimate, and lies in its plausible range. If none is found, the reason is true of the
+  answers, by the rules above, or of the fit's estimate.
 - **The result that's printed** is the score sheet and the verdict for all the rounds that were
   played, and no others. It gives a threshold and a range just if one was found. Once a test has
   begun, the exit code is 0 just if that was printed, and 1 just if a reason for finding none was.

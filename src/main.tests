@@ -121,7 +121,7 @@ test "each round on the screen, the result and the exit code are the plain model
   set_time_limit(120s)
   with_tool(() => {
     var rng = random.new(2), verdicts = Set<Text>(), longest = 0
-    for _ in 0..150 {
+    for _ in 0..200 {
       sitting = model.random_sitting(edit rng)
       expect_like_model(sitting, edit rng)
       verdicts.add(if sitting.verdict() is :not_found(reason) { reason.name } else { "found" })

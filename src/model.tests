@@ -54,12 +54,17 @@ fn lead(rounds: [Round]) -> Int {
   rounds.sum(round => if round.is_right { 1 } else { -1 })
 }
 
+fn Sitting.beats_luck(self) -> Bool {
+  lead(@rounds) >= 7
+    or @rounds.any(cutoff => lead(@rounds.filter(round => round.bottle <= cutoff.bottle)) >= 15)
+}
+
 pub fn Sitting.failed_at_strongest(self) -> Bool {
   lead(@rounds.filter(round => round.bottle == 0)) <= -4
 }
 
 pub fn Sitting.is_over(self) -> Bool {
-  (@turns() >= 10 and lead(@rounds) >= 7)
+  (@turns() >= 10 and @beats_luck())
     or @streak_at(@bottles - 1) == 6
     or @failed_at_strongest()
     or @rounds.size == 50
@@ -67,7 +72,7 @@ pub fn Sitting.is_over(self) -> Bool {
 
 pub fn Sitting.verdict(self) -> Verdict {
   if not @is_over() and @turns() < 4 { return :not_found(:stopped_too_soon) }
-  if lead(@rounds) < 7 or @failed_at_strongest() { return :not_found(:guessing) }
+  if not @beats_luck() or @failed_at_strongest() { return :not_found(:guessing) }
 
   weakest = @rounds.map(round => round.bottle).max() else panic("there were rounds")
   if not @rounds.has(Round { bottle: weakest, is_right: false }) {

@@ -1,6 +1,6 @@
 // Decides whether a test found a threshold.
 import ./fit { Estimate }
-import ./guessing { looks_like_guessing }
+import ./guessing { beats_luck, looks_like_guessing }
 import ./row { Row }
 import ./staircase { Staircase }
 import ./tally { Tally }
@@ -16,8 +16,7 @@ pub fn judge(row: Row, stairs: Staircase) -> Verdict {
 
   spec tallies = stairs.tallies
   claim if succeeds and result is :found(estimate) {
-    // The right answers are at least seven ahead of the misses.
-    tallies.sum(tally => tally.right - tally.missed) >= 7
+    beats_luck(tallies)
       and estimate.low <= estimate.threshold <= estimate.high
       and row.weakest_level() <= estimate.threshold <= row.strongest_level()
   }
@@ -47,10 +46,7 @@ pub fn judge(row: Row, stairs: Staircase) -> Verdict {
   claim if succeeds and result is :not_found(reason) {
     match reason {
       :stopped_too_soon => not stairs.is_over() and stairs.turns < 4
-      :guessing => {
-        tallies.sum(tally => tally.right - tally.missed) < 7
-          or tallies[0].missed >= tallies[0].right + 4
-      }
+      :guessing => not beats_luck(tallies) or tallies[0].missed >= tallies[0].right + 4
       :never_missed => any at, tally in tallies {
         tally.right > 0 and every other in at..tallies.size { tallies[other].missed == 0 }
       }
