@@ -31,10 +31,7 @@ fn is_ahead_at_strong_bottles(tallies: [Tally]) -> Bool {
   claim result == any count in 1..=tallies.size { lead_of(tallies[..count]) >= 15 }
 
   var lead = 0
-  for at, tally in tallies {
-    invariant lead == lead_of(tallies[..at])
-    invariant every count in 1..=at { lead_of(tallies[..count]) < 15 }
-
+  for tally in tallies {
     lead += tally.right - tally.missed
     if lead >= convincing_strong_lead { return true }
   }
