@@ -6,6 +6,20 @@
   doesn't stop a threshold from being found.
 - **What success rate is "the threshold"?** It's taken to be the strength that is really smelled half
   of the time. With lucky guesses on top, that's two right answers in three.
+- **Should a nose that gives out partway be refused a threshold?** Guessing is judged on the whole
+  sitting, so a good start can carry a run of guesses. One that got 10 of 11 at 0.03%, and later 2 of
+  5 at 10%, is given 10%. About 1 in 20 simulated noses that gave out got a range that missed their
+  fresh threshold. Refusing answers that no curve fits would catch some, and some tired but honest
+  sittings too.
+- **Should the range suit a very sharp nose, or a vague one?** The fit goes easy on a bottle that was
+  never picked, so a sharp nose's estimate runs low: 15 of 15 at 2.5% and 0 of 8 at 1.25% gives 1.2%.
+  Weighing the answers by their exact chances would help sharp noses, and make the range too narrow
+  more often for vague ones. It would also leave Go's scores with no job.
+- **Should the staircase take longer steps at first?** It moves one bottle at a time, so on a long row
+  it can spend most of its 50 rounds on the way. With 30 halvings, a nose near the strongest is still
+  told about half of the time that it's guessing. With 20 that's rare.
+- **Should Ctrl-C print the score sheet, as q does?** Now it ends the program at once with no result,
+  and so does a failure to read the keyboard.
 
 ## Rules that must always hold
 1. Nobody can predict the scented blotter from earlier rounds.
@@ -19,6 +33,8 @@
 7. The test ends, and my nose gets its rests on the way.
 8. My answer counts for the bottle that the assistant was told to use.
 9. The result that's printed, and the exit code, come from all the rounds that I played.
+10. Answers that luck can't explain at the strong bottles aren't called guessing because of what I
+    missed at weaker ones.
 
 ## Other rules
 - A row has at least two bottles and no two alike, each above 0% and at most 100%. They're numbered

@@ -28,7 +28,11 @@ A test looks like this:
     Plausible range: from 0.0051% to 0.032% (about 9 chances in 10)
 
 It exits with 0 if the threshold was found, 1 if it wasn't, 2 for a wrong command line or failed
-input or output, and 3 if a normal score from Go failed its check.
+input or output, and 3 if a normal score from Go failed its check. A crash, as when Go's
+process is killed, exits with 101.
+
+Keep a row to about 20 bottles. On a longer one, the test can run out of rounds on its way to a
+threshold that's near an end.
 
 ## How it works
 - **The staircase** starts in the middle of the row. Two right answers in a row go one bottle weaker,
@@ -80,9 +84,9 @@ which runs in a sandbox.
 
 ## What's only tested
 - That the fit is accurate, and usually finds a threshold that's in the row. For simulated noses on
-  three different rows, the range held the true threshold in 86 to 97 of 100 tests, and the estimate
+  three different rows, the range held the true threshold in 86 to 98 of 100 tests, and the estimate
   was within a factor of two on average. The range is too hopeful for a very vague nose, and held
-  only 63 of 100 for one that goes from nothing to certain with no gray area. It hasn't been tried
+  only 65 of 100 for one that goes from nothing to certain with no gray area. It hasn't been tried
   on real ones.
 - That a perfect score doesn't wreck the estimate. At every length from 1 to 50, one that's above
   the range left the threshold inside it, for 40 sets of other answers. Simulated noses that made
@@ -90,7 +94,11 @@ which runs in a sandbox.
   answers, and hardly move it.
 - That whole tests go as a plain model of this page says, in each round's bottle, the ending, the
   score sheet, the verdict and the exit code. The model shares the program's fit.
-- That the real draws show no pattern, and that guessers are seldom given a threshold.
+- That bottles that the staircase never called for have no say in the estimate.
+- That the real draws show no pattern, and that guessers are seldom given a threshold. A nose that
+  starts well and then gives out can still be given one, which may be far too strong.
+- That answers which a guesser would match less than once in ten million, at some bottle and all the
+  stronger ones, aren't called guessing unless the test failed at the strongest bottle.
 - That a threshold outside the row isn't reported, since that rests on the strengths' logarithms.
 - The table's entries, reading the command line, the exit codes 2 and 3, and the rest of what the
   screen says.
