@@ -64,6 +64,41 @@ test "a sure nose that's near the top of a long row isn't told that it's guessin
   })
 }
 
+// Gives answers such as "++-", where + is right and - is a miss, for as long as the test goes on.
+fn sit_with_answers(arguments: Str, answers: Str) -> HostProcess {
+  sniff = start_command("--rest 0s {arguments}")
+  for sign in answers.bytes {
+    if screen(sniff).contains("The test is over") { break }
+    answer(sniff, if sign == '+' { 0.0 } else { F64.infinity() })
+  }
+
+  sniff
+}
+
+const gave_out = "Threshold not found: the nose seems to have given out. Test again another day.\n"
+
+test "a nose that gives out ends the test, and gets a score sheet but no threshold" with scenarios {
+  (bottles, answers, rounds) = each(
+    ("", "++++++-+-+-+++++-+++----+--++-+--++--++", 27),
+    ("", "++++++--------", 14),
+    ("0.7 0.07 0.007", "+++-+++-++-----", 15),
+  )
+
+  with_tool(() => {
+    sniff = sit_with_answers(bottles, answers)
+    expect screen(sniff).ends_with(gave_out) and sniff.wait_for_exit(1s) == 1
+    expect sniff.stdout().contains("The test is over after {rounds} rounds.\n\nBottle  Strength")
+  })
+}
+
+test "misses don't end it if no bottle was shown, or they're short of ten times as strong"
+    with scenarios {
+  (bottles, answers) = each(("", "+++++-------"), ("0.69 0.07 0.007", "+++-+++-++-----"))
+  with_tool(() => {
+    expect screen(sit_with_answers(bottles, answers)).contains("Round {answers.size + 1}: dip")
+  })
+}
+
 // Gives the model's answers, and checks all that the program says between them.
 fn play(sitting: Sitting, sniff: HostProcess, edit rng: random.Rng) {
   var seen = screen(sniff).cut_text("\nRound 1:").0.size
