@@ -63,8 +63,25 @@ pub fn Sitting.failed_at_strongest(self) -> Bool {
   lead(@rounds.filter(round => round.bottle == 0)) <= -4
 }
 
+// In this row, a bottle is exactly ten times as strong as the one that's three places on.
+pub fn Sitting.has_given_out(self) -> Bool {
+  var leads = List.filled(@bottles, 0), shown = Set<Int>(), misses = 0
+  for round in @rounds {
+    if not round.is_right and shown.any(bottle => bottle >= round.bottle + 3) { misses += 1 }
+
+    // An answer counts toward showing its own bottle, and every stronger one.
+    for bottle in 0..=round.bottle {
+      leads[bottle] += if round.is_right { 1 } else { -1 }
+      if leads[bottle] == 6 { shown.add(bottle) }
+    }
+  }
+
+  misses >= 3
+}
+
 pub fn Sitting.is_over(self) -> Bool {
   (@turns() >= 10 and @beats_luck())
+    or @has_given_out()
     or @streak_at(@bottles - 1) == 6
     or @failed_at_strongest()
     or @rounds.size == 50

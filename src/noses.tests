@@ -93,6 +93,27 @@ test "the estimate is as good after a perfect score, short or long" {
   expect held * 100 >= found * 85 and distance / F64(found) < 0.3
 }
 
+test "a nose that gives out partway is seldom told ten times its fresh threshold" {
+  set_time_limit(120s)
+  row = Row.standard()
+  var rng = random.new(1), overdosed = 0
+  for _ in 0..2000 {
+    nose = Nose { threshold: -2.7 + 2.0 * rng.float(), spread: 0.5, slips: 0.02 }
+    fresh_rounds = 12 + rng.below(9)
+    var stairs = Staircase.new(row)
+    while not stairs.is_over() {
+      strength = row.strengths[stairs.bottle]
+      is_fresh = stairs.rounds < fresh_rounds
+      stairs.record(if is_fresh { nose.is_right(strength, edit rng) } else { rng.below(3) == 0 })
+    }
+
+    :found(estimate) = judge(row, stairs) else continue
+    if F64(estimate.threshold) / 100.0 > nose.threshold + 1.0 { overdosed += 1 }
+  }
+
+  expect overdosed < 20
+}
+
 test "fewer than 1 in 100 guessers are given a threshold" {
   expect count_found(Nose { threshold: 99.0, spread: 0.5 }, 5000) < 50
 }

@@ -71,6 +71,17 @@ test "the bottles, the ending and the verdict are the plain model's" {
   expect reasons.size == Reason.all.size and found >= 300 and longest >= 100
 }
 
+test "there's no other round, and no threshold, once the nose has given out" {
+  set_time_limit(120s)
+  var rng = random.new(1), tried = 0
+  while tried < 100 {
+    sitting = model.random_sitting(edit rng)
+    if not sitting.has_given_out() { continue }
+    expect replay(sitting) is :not_found(_)
+    tried += 1
+  }
+}
+
 // Returns the chance that a guesser gets at least this many right in this many tries.
 fn chance_by_luck(right: Int, tries: Int) -> F64 {
   var exactly = (2.0 / 3.0).powi(tries), chance = 0.0
