@@ -6,11 +6,9 @@
   doesn't stop a threshold from being found.
 - **What success rate is "the threshold"?** It's taken to be the strength that is really smelled half
   of the time. With lucky guesses on top, that's two right answers in three.
-- **Should a nose that gives out partway be refused a threshold?** Guessing is judged on the whole
-  sitting, so a good start can carry a run of guesses. One that got 10 of 11 at 0.03%, and later 2 of
-  5 at 10%, is given 10%. About 1 in 20 simulated noses that gave out got a range that missed their
-  fresh threshold. Refusing answers that no curve fits would catch some, and some tired but honest
-  sittings too.
+- **Do the three misses of a nose that gives out have to be against the same shown bottle?** It's
+  taken that they don't. There's one count for the whole test, and a miss adds to it if it's at ten
+  times the strength of any bottle that was shown by then. That's the reading that stops sooner.
 - **Should the range suit a very sharp nose, or a vague one?** The fit goes easy on a bottle that was
   never picked, so a sharp nose's estimate runs low: 15 of 15 at 2.5% and 0 of 8 at 1.25% gives 1.2%.
   Weighing the answers by their exact chances would help sharp noses, and make the range too narrow
@@ -35,6 +33,7 @@
 9. The result that's printed, and the exit code, come from all the rounds that I played.
 10. Answers that luck can't explain at the strong bottles aren't called guessing because of what I
     missed at weaker ones.
+11. I'm never given a threshold, or another round, once my nose has given out.
 
 ## Other rules
 - A row has at least two bottles and no two alike, each above 0% and at most 100%. They're numbered

@@ -39,7 +39,13 @@ threshold that's near an end.
   and a miss goes one stronger. There's a rest after every ten rounds.
 - **It stops** once it has changed direction ten times and the answers beat luck, which takes about
   30 rounds. It also stops after six right in a row at the row's weakest bottle, when the misses at
-  the strongest are four ahead of the right answers, after 50 rounds, or when you type q.
+  the strongest are four ahead of the right answers, when the nose gives out, after 50 rounds, or
+  when you type q.
+- **The nose has given out** at the third miss of a bottle that's at least ten times as strong as
+  one that was already shown. A bottle is shown once the right answers are six ahead of the misses,
+  counting only that bottle and all weaker ones, and it stays shown. The test then ends with no
+  threshold, and this reason outranks every other. Slow tiring, or giving out very early or late, can
+  still go unnoticed.
 - **The fit** takes the lucky third out of each bottle's success rate, and has Go's `math.Erfinv`
   turn that into a normal score. Curves of many thresholds and slopes are weighed by how well they
   fit the scores, and a perfect score only counts as "at least this high". The threshold is the
@@ -63,6 +69,8 @@ These say what a run does as long as it doesn't crash. That it doesn't is only t
 - **The test goes on** until the stopping rule or the assistant ends it, and never has a 51st round.
   After every ten rounds, the next isn't shown until a whole rest has passed on the clock. When the
   rule ends a test before round 50 is only tested.
+- **A nose that has given out,** by the rule above, gets no other round, rest or threshold, and is
+  told why. No other nose is told that. Which bottles are ten times as strong is only tested.
 - **A threshold is only found** if the answers beat luck by one of the two leads above, the test
   didn't fail at the strongest bottle, and the weakest bottle that was given was missed. It's the
   fit's own estimate, and lies in its plausible range. If none is found, the reason is true of the
@@ -95,8 +103,11 @@ which runs in a sandbox.
 - That whole tests go as a plain model of this page says, in each round's bottle, the ending, the
   score sheet, the verdict and the exit code. The model shares the program's fit.
 - That bottles that the staircase never called for have no say in the estimate.
-- That the real draws show no pattern, and that guessers are seldom given a threshold. A nose that
-  starts well and then gives out can still be given one, which may be far too strong.
+- That the real draws show no pattern, and that guessers are seldom given a threshold.
+- That at most 1 in 100 steady simulated noses are told that they've given out. An extremely vague
+  one, which smells a tenth of its threshold one time in five, was told so up to 2 times in 100.
+- That under 1 in 100 simulated noses that give out after 12 to 20 rounds are told ten times their
+  fresh threshold or more.
 - That answers which a guesser would match less than once in ten million, at some bottle and all the
   stronger ones, aren't called guessing unless the test failed at the strongest bottle.
 - That a threshold outside the row isn't reported, since that rests on the strengths' logarithms.

@@ -43,6 +43,12 @@ pub fn run_test(row: Row, rest_time: Duration, edit stairs: Staircase) {
 
   claim play_round.calls.size <= 50
 
+  // A nose that has given out gets no other round, and isn't kept waiting for one.
+  claim before play_round(_, played, _) { played.lapses < 3 }
+  claim before rest(_, _) {
+    last play_round(_, played, _) returned _ and played.lapses < 3
+  }
+
   // No round is played until the nose has had a whole rest for every ten rounds before it.
   claim before rest(time, _) { time == rest_time }
   claim before play_round(_, played, _) {
@@ -116,11 +122,12 @@ fn play_round(row: Row, edit stairs: Staircase, edit input: io.Reader) -> Bool {
 
   // An answer counts for the bottle that was shown, and is right just when the pick that was
   // entered is the blotter that was shown.
-  claim before Staircase.record(counted, is_right) {
+  claim before Staircase.record(counted, counted_row, is_right) {
     last show_round(number, shown_row, bottle, scented) returned _
       and counted == old stairs
       and number == counted.rounds + 1
       and identical(shown_row, row)
+      and identical(counted_row, row)
       and bottle == counted.bottle
       and last read_pick returned entered
       and entered is some(pick)
@@ -138,7 +145,7 @@ fn play_round(row: Row, edit stairs: Staircase, edit input: io.Reader) -> Bool {
   // Nothing else changes the staircase, or writes to the screen.
   claim if succeeds {
     if result {
-      last Staircase.record(counted, _) returned _ and stairs == counted
+      last Staircase.record(counted, _, _) returned _ and stairs == counted
     } else {
       stairs == old stairs
     }
@@ -161,7 +168,7 @@ fn play_round(row: Row, edit stairs: Staircase, edit input: io.Reader) -> Bool {
   scented = Blotter.all[Random.below(3)]
   show_round(stairs.rounds + 1, row, stairs.bottle, scented)
   pick = read_pick(edit input) else return false
-  stairs.record(pick == scented)
+  stairs.record(row, pick == scented)
   true
 }
 

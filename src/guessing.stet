@@ -44,4 +44,4 @@ pub spec fn beats_luck(tallies: [Tally]) -> Bool {
   lead_of(tallies) >= 7 or any count in 1..=tallies.size { lead_of(tallies[..count]) >= 15 }
 }
 
-spec fn lead_of(tallies: [Tally]) -> Int { tallies.sum(tally => tally.right - tally.missed) }
+pub spec fn lead_of(tallies: [Tally]) -> Int { tallies.sum(tally => tally.right - tally.missed) }

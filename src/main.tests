@@ -69,7 +69,7 @@ fn sit_with_answers(arguments: Str, answers: Str) -> HostProcess {
   sniff = start_command("--rest 0s {arguments}")
   for sign in answers.bytes {
     if screen(sniff).contains("The test is over") { break }
-    answer(sniff, if sign == '+' { 0.0 } else { F64.infinity() })
+    answer(sniff, if sign == '+' { 0.0 } else { 100.0 })
   }
 
   sniff
@@ -163,8 +163,9 @@ test "each round on the screen, the result and the exit code are the plain model
       if sitting.rounds.size == 50 { longest += 1 }
     }
 
-    // The made-up tests have to reach all six verdicts, and the last round, for this to show much.
-    expect verdicts.size == 6 and longest >= 10
+    // The made-up tests have to reach all seven verdicts, and the last round, for this to show
+    // much.
+    expect verdicts.size == 7 and longest >= 10
   })
 }
 
@@ -261,6 +262,23 @@ test "the longest test rests after every ten rounds, but not after the last" wit
     }
 
     expect sniff.wait_for_exit(1s) == 1 and sniff.stdout().contains("over after 50 rounds")
+  })
+}
+
+test "a nose that gives out just as a rest is due isn't kept waiting" with scenarios {
+  with_tool(() => {
+    sniff = start_command("--rest 1s")
+    for played, sign in "++-++-++++++--------".bytes {
+      if played == 10 {
+        _ = tasks.sleep(2s)
+        sniff.type_text("\n")
+      }
+
+      answer(sniff, if sign == '+' { 0.0 } else { 100.0 })
+    }
+
+    expect sniff.wait_for_exit(1s) == 1 and sniff.stdout().count("Time to rest") == 1
+    expect sniff.stdout().contains("over after 20 rounds") and sniff.stdout().ends_with(gave_out)
   })
 }
 

@@ -88,6 +88,7 @@ pub fn Sitting.is_over(self) -> Bool {
 }
 
 pub fn Sitting.verdict(self) -> Verdict {
+  if @has_given_out() { return :not_found(:gave_out) }
   if not @is_over() and @turns() < 4 { return :not_found(:stopped_too_soon) }
   if not @beats_luck() or @failed_at_strongest() { return :not_found(:guessing) }
 

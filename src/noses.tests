@@ -18,7 +18,7 @@ fn Nose.is_right(self, strength: F64, edit rng: random.Rng) -> Bool {
 fn Nose.play(self, row: Row, edit rng: random.Rng) -> Staircase {
   var stairs = Staircase.new(row)
   while not stairs.is_over() {
-    stairs.record(@is_right(row.strengths[stairs.bottle], edit rng))
+    stairs.record(row, @is_right(row.strengths[stairs.bottle], edit rng))
   }
 
   stairs
@@ -104,7 +104,10 @@ test "a nose that gives out partway is seldom told ten times its fresh threshold
     while not stairs.is_over() {
       strength = row.strengths[stairs.bottle]
       is_fresh = stairs.rounds < fresh_rounds
-      stairs.record(if is_fresh { nose.is_right(strength, edit rng) } else { rng.below(3) == 0 })
+      stairs.record(
+        row,
+        if is_fresh { nose.is_right(strength, edit rng) } else { rng.below(3) == 0 },
+      )
     }
 
     :found(estimate) = judge(row, stairs) else continue
@@ -112,6 +115,19 @@ test "a nose that gives out partway is seldom told ten times its fresh threshold
   }
 
   expect overdosed < 20
+}
+
+test "at most 1 in 100 steady noses are told that they've given out" {
+  set_time_limit(120s)
+  row = each(Row.standard(), row_of_steps(2.0, 16), row_of_steps(10.0, 6))
+  (spread, slips) = each((0.0, 0.0), (0.25, 0.0), (0.5, 0.02), (0.5, 0.08), (0.8, 0.02))
+  var rng = random.new(1), refused = 0
+  for _ in 0..3000 {
+    nose = Nose { threshold: -2.7 + 3.0 * rng.float(), spread, slips }
+    if nose.play(row, edit rng).has_given_out() { refused += 1 }
+  }
+
+  expect refused <= 30
 }
 
 test "fewer than 1 in 100 guessers are given a threshold" {
@@ -125,7 +141,7 @@ test "nor do more than that ever seem to beat luck, on any row, even for a round
   for _ in 0..30_000 {
     var stairs = Staircase.new(row)
     while not stairs.is_over() and looks_like_guessing(stairs.tallies) {
-      stairs.record(rng.below(3) == 0)
+      stairs.record(row, rng.below(3) == 0)
     }
 
     if not looks_like_guessing(stairs.tallies) { lucky += 1 }

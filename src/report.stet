@@ -73,6 +73,7 @@ fn finding(row: Row, estimate: Estimate) -> Text {
 }
 
 table explanation(reason: Reason) -> Str {
+  :gave_out         => "the nose seems to have given out. Test again another day."
   :stopped_too_soon => "the test was stopped too soon."
   :guessing         => "the answers look like guessing. Rest, or try stronger dilutions."
   :never_missed     => "the weakest bottle that was given was never missed, so it may lie lower."

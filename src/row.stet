@@ -46,6 +46,16 @@ pub fn Row.label(self, bottle: Int) -> Text {
   "bottle {bottle + 1} ({percent(@strengths[bottle])})"
 }
 
+// Returns whether a bottle is at least ten times as strong as another.
+pub fn Row.is_tenfold(self, bottle: Int, other: Int) -> Bool {
+  require 0 <= bottle < @strengths.size and 0 <= other < @strengths.size
+
+  // 0.07 * 10.0 comes out a little above 0.7. This factor allows for such rounding, and is too
+  // close to ten to let in any other strength that's written in 15 digits, which is all that a
+  // float keeps.
+  @strengths[bottle] >= @strengths[other] * 9.999999999999995
+}
+
 pub fn percent(strength: F64) -> Text { "{strength.without_exponent()}%" }
 
 // A strength on the logarithmic scale that a nose goes by, in hundredths of a tenfold step. Level 0

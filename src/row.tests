@@ -30,6 +30,22 @@ test "a row needs two bottles, and no two alike" {
   expect Row.of([1.0, 0.1, 1.0]) fails :repeated
 }
 
+fn written(digits: Int, exponent: Int) -> Strength {
+  Strength("{digits}e{exponent}".to_float() else panic("not a number"))
+}
+
+test "exactly ten times as strong counts as tenfold, and one less in the 15th digit doesn't" {
+  exponent = each(-300, -24, -18, -17, -16, -15, -14)
+  var rng = random.new(1)
+  for short in 1000..=9999 {
+    for digits in [short * 10.pow(11), short * 10.pow(11) + rng.below(10.pow(11))] {
+      (exact, less) = (written(digits, exponent + 1), written(digits - 1, exponent + 1))
+      row = Row.of([exact, less, written(digits, exponent)])
+      expect row.is_tenfold(0, 2) and not row.is_tenfold(1, 2) and not row.is_tenfold(2, 0)
+    }
+  }
+}
+
 test "a label has the bottle's number and its strength in plain digits" {
   row = Row.of([10.0, 0.000000025])
   expect row.label(0) == "bottle 1 (10%)"

@@ -9,7 +9,7 @@ import ./tally { Tally }
 const turns_for_early_stop = 4
 
 pub type Verdict = found(Estimate) | not_found(Reason)
-pub type Reason = stopped_too_soon | guessing | never_missed | above_row | below_row
+pub type Reason = gave_out | stopped_too_soon | guessing | never_missed | above_row | below_row
 
 pub fn judge(row: Row, stairs: Staircase) -> Verdict {
   require stairs.tallies.size == row.strengths.size
@@ -38,6 +38,9 @@ pub fn judge(row: Row, stairs: Staircase) -> Verdict {
   // A nose that fails at the strongest bottle is never given one.
   claim if succeeds and result is :found(_) { tallies[0].missed < tallies[0].right + 4 }
 
+  // Nor is one that has given out, and that's then the reason, whatever else is true.
+  claim if stairs.lapses >= 3 { succeeds and result == :not_found(:gave_out) }
+
   // The threshold is the fit's, for these answers.
   claim before fit.estimate(fitted_row, fitted) { identical(fitted_row, row) and fitted == tallies }
   claim if succeeds and result is :found(estimate) { last fit.estimate returned estimate }
@@ -45,6 +48,7 @@ pub fn judge(row: Row, stairs: Staircase) -> Verdict {
   // A threshold is only refused for a reason that's true.
   claim if succeeds and result is :not_found(reason) {
     match reason {
+      :gave_out => stairs.lapses >= 3
       :stopped_too_soon => not stairs.is_over() and stairs.turns < 4
       :guessing => not beats_luck(tallies) or tallies[0].missed >= tallies[0].right + 4
       :never_missed => any at, tally in tallies {
@@ -55,6 +59,7 @@ pub fn judge(row: Row, stairs: Staircase) -> Verdict {
     }
   }
 
+  if stairs.has_given_out() { return :not_found(:gave_out) }
   if not stairs.is_over() and stairs.turns < turns_for_early_stop {
     return :not_found(:stopped_too_soon)
   }

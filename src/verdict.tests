@@ -2,7 +2,7 @@ import random
 import ./helpers { after }
 import ./model
 
-fn verdict(answers: Str) -> Verdict { judge(Row.standard(), after(answers)) }
+fn verdict(answers: Str, row: Row = Row.standard()) -> Verdict { judge(row, after(answers, row)) }
 
 test "a test that settles between two bottles finds a threshold there" {
   expect verdict("++++" + "-++".repeat(5)) is :found(estimate) and -200 < estimate.threshold < -152
@@ -14,7 +14,10 @@ test "answers that look like guessing find nothing" {
 }
 
 test "a nose that gives out after a good start finds nothing" {
-  expect verdict("++-".repeat(4) + "+".repeat(12) + "-".repeat(13)) == :not_found(:guessing)
+  expect verdict("++-".repeat(4) + "+".repeat(12) + "-".repeat(13)) == :not_found(:gave_out)
+
+  // On a row that has no tenfold step, it takes failing at the strongest bottle.
+  expect verdict("+++++++-".repeat(3) + "-".repeat(10), Row.of([1.0, 0.5])) == :not_found(:guessing)
 }
 
 test "never missing the weakest bottle finds nothing" {
@@ -30,10 +33,7 @@ test "one slip at the weakest bottle doesn't put the threshold in the row" {
 }
 
 test "beating luck, but smelling even the strongest bottles less than half of the time, finds nothing" {
-  row = Row.of([1.0, 0.9])
-  var stairs = Staircase.new(row)
-  for answer in ("+-".repeat(13) + "++-".repeat(8)).bytes { stairs.record(answer == '+') }
-  expect judge(row, stairs) == :not_found(:above_row)
+  expect verdict("+-".repeat(13) + "++-".repeat(8), Row.of([1.0, 0.9])) == :not_found(:above_row)
 }
 
 test "a test that's stopped by hand needs four turns" {
@@ -48,7 +48,7 @@ fn replay(sitting: model.Sitting) -> Verdict {
   var stairs = Staircase.new(row)
   for round in sitting.rounds {
     expect not stairs.is_over() and stairs.bottle == round.bottle
-    stairs.record(round.is_right)
+    stairs.record(row, round.is_right)
   }
 
   expect stairs.is_over() == sitting.is_over() and stairs.turns == sitting.turns()
