@@ -3,6 +3,7 @@ import random
 import tasks
 import server/scenarios { HostProcess, run_command, start_command }
 import ./go_math { GoMath }
+import ./helpers { printed_threshold }
 import ./model { Sitting }
 
 fn with_tool(scene: fn()) { scenarios.run(main, autostart: false, scene) }
@@ -96,6 +97,15 @@ test "misses don't end it if no bottle was shown, or they're short of ten times 
   (bottles, answers) = each(("", "+++++-------"), ("0.69 0.07 0.007", "+++-+++-++-----"))
   with_tool(() => {
     expect screen(sit_with_answers(bottles, answers)).contains("Round {answers.size + 1}: dip")
+  })
+}
+
+test "the threshold lies between a bottle that was always picked and one that never was"
+    with scenarios {
+  with_tool(() => {
+    sniff = sit_with_answers("10 5 2.5 1.25 0.625", "++-++-++-++-++-++")
+    expect sniff.wait_for_exit(1s) == 0 and sniff.stdout().contains("over after 17 rounds")
+    expect 1.25 < printed_threshold(sniff.stdout()) < 2.5
   })
 }
 
