@@ -1,6 +1,8 @@
 // Whole tests of simulated perfumers, whose true thresholds are known.
 import random
 import ./guessing { looks_like_guessing }
+import ./helpers { printed_threshold }
+import ./report
 import ./row { Row, Strength }
 import ./staircase { Staircase }
 import ./tally { Tally }
@@ -74,6 +76,37 @@ test "the range holds the threshold of a nose with no gray area more often than 
   }
 
   expect held >= 180 and distance / 300.0 < 0.3
+}
+
+// Makes up a row whose steps are uneven, from a hair to a hundredfold. The strengths have two or
+// three digits, so that a threshold in two digits can be rounded onto a bottle, or past it.
+fn random_row(edit rng: random.Rng) -> Row {
+  var strengths = List<Strength>(), place = 10.0.pow(2.0 - 2.0 * rng.float())
+  for _ in 0..2 + rng.below(8) {
+    exponent = place.log10().floor().to_int() else panic("that's finite")
+    strengths.push_unique(Strength(place.round_to(min(1 + rng.below(2) - exponent, 15))))
+    place = max(place / [1.02, 1.1, 1.25, 1.5, 2.0, 3.0, 10.0, 100.0][rng.below(8)], 1e-12)
+  }
+
+  Row.of(strengths) catch _ { random_row(edit rng) }
+}
+
+test "the threshold that's printed is stronger than any bottle that clearly wasn't smelled" {
+  set_time_limit(120s)
+  var rng = random.new(1), tried = 0
+  while tried < 400 {
+    row = random_row(edit rng)
+    threshold = row.strengths[rng.below(row.strengths.size)].log10() + 0.001
+    nose = Nose { threshold, spread: [0.0, 0.1, 0.5][rng.below(3)], slips: 0.02 }
+    stairs = nose.play(row, edit rng)
+    for bottle, tally in stairs.tallies {
+      if tally.missed < tally.right + 5 { continue }
+      if stairs.tallies[bottle + 1..].any(weaker => weaker.right > weaker.missed) { continue }
+      :found(estimate) = judge(row, stairs) else continue
+      expect printed_threshold(report.conclusion(row, :found(estimate))) > row.strengths[bottle]
+      tried += 1
+    }
+  }
 }
 
 test "the estimate is as good after a perfect score, short or long" {
