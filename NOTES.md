@@ -9,10 +9,9 @@
 - **Do the three misses of a nose that gives out have to be against the same shown bottle?** It's
   taken that they don't. There's one count for the whole test, and a miss adds to it if it's at ten
   times the strength of any bottle that was shown by then. That's the reading that stops sooner.
-- **Should the range suit a very sharp nose, or a vague one?** The fit goes easy on a bottle that was
-  never picked, so a sharp nose's estimate runs low: 15 of 15 at 2.5% and 0 of 8 at 1.25% gives 1.2%.
-  Weighing the answers by their exact chances would help sharp noses, and make the range too narrow
-  more often for vague ones. It would also leave Go's scores with no job.
+- **Should a threshold ever have more than two digits?** It has to be printed as stronger than a
+  bottle that clearly wasn't smelled, and two digits can't always fall between close bottles. With
+  only 1.04% and 1%, missing all of 1% gives 1.1%, which is reported as above the strongest bottle.
 - **Should the staircase take longer steps at first?** It moves one bottle at a time, so on a long row
   it can spend most of its 50 rounds on the way. With 30 halvings, a nose near the strongest is still
   told about half of the time that it's guessing. With 20 that's rare.
@@ -34,6 +33,7 @@
 10. Answers that luck can't explain at the strong bottles aren't called guessing because of what I
     missed at weaker ones.
 11. I'm never given a threshold, or another round, once my nose has given out.
+12. My threshold, as it's printed, is never at or below a bottle that I clearly couldn't smell.
 
 ## Other rules
 - A row has at least two bottles and no two alike, each above 0% and at most 100%. They're numbered

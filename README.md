@@ -50,6 +50,10 @@ threshold that's near an end.
   turn that into a normal score. Curves of many thresholds and slopes are weighed by how well they
   fit the scores, and a perfect score only counts as "at least this high". The threshold is the
   middle of that weight, and the range holds 90% of it.
+- **A bottle clearly wasn't smelled** if its misses are five or more ahead of its right answers, and
+  no weaker bottle has more right answers than misses. The threshold is then raised, if need be, to
+  halfway from it to the next stronger bottle, as 2% is from 1% to 4%. The range reaches at least up
+  to that stronger bottle, and may still start below the one that wasn't smelled.
 - **The threshold isn't found** if the answers look like guessing, if the weakest bottle that was
   given was never missed, or if the fit puts it outside the row. Answers look like guessing if they
   don't beat luck, or if the test failed at the strongest bottle.
@@ -75,6 +79,8 @@ These say what a run does as long as it doesn't crash. That it doesn't is only t
   didn't fail at the strongest bottle, and the weakest bottle that was given was missed. It's the
   fit's own estimate, and lies in its plausible range. If none is found, the reason is true of the
   answers, by the rules above, or of the fit's estimate.
+- **A threshold is stronger than every bottle that clearly wasn't smelled,** even once it's rounded to
+  two digits. How much stronger is only tested.
 - **The result that's printed** is the score sheet and the verdict for all the rounds that were
   played, and no others. It gives a threshold and a range just if one was found. Once a test has
   begun, the exit code is 0 just if that was printed, and 1 just if a reason for finding none was.
@@ -94,7 +100,7 @@ which runs in a sandbox.
 - That the fit is accurate, and usually finds a threshold that's in the row. For simulated noses on
   three different rows, the range held the true threshold in 86 to 98 of 100 tests, and the estimate
   was within a factor of two on average. The range is too hopeful for a very vague nose, and held
-  only 65 of 100 for one that goes from nothing to certain with no gray area. It hasn't been tried
+  only 70 of 100 for one that goes from nothing to certain with no gray area. It hasn't been tried
   on real ones.
 - That a perfect score doesn't wreck the estimate. At every length from 1 to 50, one that's above
   the range left the threshold inside it, for 40 sets of other answers. Simulated noses that made

@@ -109,6 +109,23 @@ test "a jump from no right answers to all puts the threshold between the two bot
   expect -152 < found.threshold < -100
 }
 
+test "it does so on a fine row too, however long the two runs are" {
+  row = Row.of([each(1.3, 1.5, 2.0, 3.0, 10.0, 100.0), 1.0])
+  for misses in 5..=16 {
+    found = estimate(row, [Tally { right: 2 * misses + 2 }, Tally { missed: misses }])
+    expect 1.0 < rounded_strength(found.threshold) < row.strengths[0]
+    expect found.high >= row.strongest_level()
+  }
+}
+
+test "a bottle only holds the threshold up if it's five behind, and no weaker one is ahead" {
+  (sure, behind) = (Tally { right: 12 }, Tally { right: 1, missed: 6 })
+  expect strongest_unsmelled([sure, behind, Tally { right: 2, missed: 2 }, behind]) == 1
+  expect strongest_unsmelled([sure, behind, Tally { right: 2, missed: 1 }, behind]) == 3
+  expect strongest_unsmelled([sure, behind, Tally {}, Tally { right: 1 }]) is none
+  expect strongest_unsmelled([sure, Tally { right: 1, missed: 5 }]) is none
+}
+
 test "a short test's range stays near the bottles that were given" {
   // The weakest was 0.01%, which is level -200, and it was missed.
   expect fitted(after("+-++-++++++-+").tallies).low >= -300

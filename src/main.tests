@@ -49,8 +49,8 @@ test "a whole test finds the threshold" with scenarios {
            3  0.1%      12 of 12
            4  0.01%     0 of 5
 
-      Threshold: 0.019% (smelled half of the time, not counting lucky guesses)
-      Plausible range: from below the weakest bottle to 0.05% (about 9 chances in 10)
+      Threshold: 0.032% (smelled half of the time, not counting lucky guesses)
+      Plausible range: from below the weakest bottle to 0.1% (about 9 chances in 10)
 
       """)
   })

@@ -1,7 +1,7 @@
 // Words the results.
 import unicode
 import ./fit { Estimate }
-import ./row { Level, Row, levels_per_decade, percent }
+import ./row { Level, Row, percent, rounded_strength }
 import ./staircase { Staircase }
 import ./tally { Tally }
 import ./verdict { Reason, Verdict }
@@ -42,7 +42,7 @@ pub fn conclusion(row: Row, verdict: Verdict) -> Text {
       }
 
       result.bytes
-        == "Threshold: {rounded(estimate.threshold)} ".bytes
+        == "Threshold: {percent(rounded_strength(estimate.threshold))} ".bytes
           + "(smelled half of the time, not counting lucky guesses)\n".bytes
           + "Plausible range: from ".bytes
           + low
@@ -81,9 +81,4 @@ table explanation(reason: Reason) -> Str {
   :below_row        => "it seems to be below the weakest bottle. Try weaker dilutions."
 }
 
-// Writes a level as a percentage with two significant digits.
-fn rounded(level: Level) -> Text {
-  fraction = F64(level.floor_mod(levels_per_decade)) / F64(levels_per_decade)
-  digits = 10.0.pow(1.0 + fraction).round().to_int() else panic("that's from 10 to 98")
-  percent(F64.from_decimal(digits, level.floor_div(levels_per_decade) - 1))
-}
+fn rounded(level: Level) -> Text { percent(rounded_strength(level)) }

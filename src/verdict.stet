@@ -1,7 +1,7 @@
 // Decides whether a test found a threshold.
-import ./fit { Estimate }
+import ./fit { Estimate, is_above_unsmelled }
 import ./guessing { beats_luck, looks_like_guessing }
-import ./row { Row }
+import ./row { Row, rounded_strength }
 import ./staircase { Staircase }
 import ./tally { Tally }
 
@@ -19,6 +19,11 @@ pub fn judge(row: Row, stairs: Staircase) -> Verdict {
     beats_luck(tallies)
       and estimate.low <= estimate.threshold <= estimate.high
       and row.weakest_level() <= estimate.threshold <= row.strongest_level()
+  }
+
+  // As it's printed, the threshold is stronger than any bottle that clearly wasn't smelled.
+  claim if succeeds and result is :found(estimate) {
+    is_above_unsmelled(rounded_strength(estimate.threshold), row, tallies)
   }
 
   // Any bottle with a perfect score has a weaker one that was missed.
