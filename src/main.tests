@@ -109,6 +109,25 @@ test "the threshold lies between a bottle that was always picked and one that ne
   })
 }
 
+test "a test that's stopped short of beating luck is only guessing if no more than half were right"
+    with scenarios {
+  (answers, reason) = each(("+++-++-+++-+", "stopped too soon"), ("++-++--++---", "like guessing"))
+  with_tool(() => {
+    sniff = sit_with_answers("", answers)
+    sniff.type_text("q\n")
+    expect sniff.wait_for_exit(1s) == 1 and sniff.stdout().contains("stopped after 12 rounds")
+    expect sniff.stdout().lines().last() is some(conclusion) and conclusion.contains(reason)
+  })
+}
+
+test "six of six at the weakest bottle isn't called guessing" with scenarios {
+  with_tool(() => {
+    sniff = sit_with_answers("1 0.1", "--++++++++")
+    expect sniff.wait_for_exit(1s) == 1 and sniff.stdout().contains("over after 10 rounds")
+    expect sniff.stdout().lines().last() is some(conclusion) and conclusion.contains("never missed")
+  })
+}
+
 // Gives the model's answers, and checks all that the program says between them.
 fn play(sitting: Sitting, sniff: HostProcess, edit rng: random.Rng) {
   var seen = screen(sniff).cut_text("\nRound 1:").0.size
