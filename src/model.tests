@@ -90,6 +90,12 @@ pub fn Sitting.is_over(self) -> Bool {
 pub fn Sitting.verdict(self) -> Verdict {
   if @has_given_out() { return :not_found(:gave_out) }
   if not @is_over() and @turns() < 4 { return :not_found(:stopped_too_soon) }
+  if not @is_over() and lead(@rounds) > 0 and not @beats_luck() {
+    return :not_found(:stopped_too_soon)
+  }
+
+  missed_last = @rounds.has(Round { bottle: @bottles - 1, is_right: false })
+  if @streak_at(@bottles - 1) == 6 and not missed_last { return :not_found(:never_missed) }
   if not @beats_luck() or @failed_at_strongest() { return :not_found(:guessing) }
 
   weakest = @rounds.map(round => round.bottle).max() else panic("there were rounds")

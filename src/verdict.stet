@@ -1,6 +1,6 @@
 // Decides whether a test found a threshold.
 import ./fit { Estimate, is_above_unsmelled }
-import ./guessing { beats_luck, looks_like_guessing }
+import ./guessing { beats_luck, lead_of, looks_like_guessing }
 import ./row { Row, rounded_strength }
 import ./staircase { Staircase }
 import ./tally { Tally }
@@ -49,6 +49,16 @@ pub fn judge(row: Row, stairs: Staircase) -> Verdict {
   // The threshold is the fit's, for these answers.
   claim before fit.estimate(fitted_row, fitted) { identical(fitted_row, row) and fitted == tallies }
   claim if succeeds and result is :found(estimate) { last fit.estimate returned estimate }
+
+  // Good answers that had no chance to beat luck aren't called guessing. They may have been stopped
+  // by hand, or have run out of weaker bottles.
+  claim if not stairs.is_over() and lead_of(tallies) > 0 and not beats_luck(tallies) {
+    succeeds and result == :not_found(:stopped_too_soon)
+  }
+
+  claim if stairs.streak >= 6 and tallies[tallies.size - 1].missed == 0 and stairs.lapses < 3 {
+    succeeds and result == :not_found(:never_missed)
+  }
 
   // A threshold is only refused for a reason that's true.
   claim if succeeds and result is :not_found(reason) {
