@@ -57,6 +57,10 @@ threshold that's near an end.
 - **The threshold isn't found** if the answers look like guessing, if the weakest bottle that was
   given was never missed, or if the fit puts it outside the row. Answers look like guessing if they
   don't beat luck, or if the test failed at the strongest bottle.
+- **Good answers that are cut short** get another reason than guessing. A test that's stopped by
+  hand was stopped too soon if it has more right answers than misses but doesn't beat luck, or if it
+  hasn't changed direction four times. One that ends on six in a row at the row's weakest bottle, and
+  never missed it, says that the weakest bottle was never missed.
 - **Answers beat luck** if the right ones are seven ahead of the misses, or fifteen ahead counting
   only some bottle and all the stronger ones. Under 1 in 100 guessers ever manage either.
 
@@ -78,7 +82,9 @@ These say what a run does as long as it doesn't crash. That it doesn't is only t
 - **A threshold is only found** if the answers beat luck by one of the two leads above, the test
   didn't fail at the strongest bottle, and the weakest bottle that was given was missed. It's the
   fit's own estimate, and lies in its plausible range. If none is found, the reason is true of the
-  answers, by the rules above, or of the fit's estimate.
+  answers, by the rules above, or of the fit's estimate. A test that's stopped by hand with more
+  right answers than misses isn't called guessing, and nor is one that ends on six in a row at the
+  row's weakest bottle and never missed it.
 - **A threshold is stronger than every bottle that clearly wasn't smelled,** even once it's rounded to
   two digits. How much stronger is only tested.
 - **The result that's printed** is the score sheet and the verdict for all the rounds that were

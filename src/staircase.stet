@@ -30,6 +30,7 @@ pub type Staircase {
   claim if @weakest_shown is some(shown) { 0 <= shown < @tallies.size }
   claim @streak <= @rounds and @turns <= @rounds and @lapses <= @rounds
   claim every tally in @tallies { tally.right + tally.missed <= @rounds }
+  claim @streak <= @tallies[@bottle].right and (@streak < 2 or @bottle == @tallies.size - 1)
 
 // Starts in the middle of the row, which spares the nose the strongest bottles if it can.
 pub fn Staircase.new(row: Row) -> Staircase {
@@ -47,10 +48,11 @@ pub fn Staircase.is_over(self) -> Bool {
   claim if not result { @rounds < 50 and @lapses < 3 }
 
   has_settled = @turns >= turns_to_finish and not looks_like_guessing(@tallies)
-  is_stuck = @streak >= streak_to_give_up or is_strongest_hopeless(@tallies)
+  is_stuck = @is_stuck_at_weakest() or is_strongest_hopeless(@tallies)
   has_settled or is_stuck or @has_given_out() or @rounds == max_rounds
 }
 
+pub fn Staircase.is_stuck_at_weakest(self) -> Bool { @streak >= streak_to_give_up }
 pub fn Staircase.has_given_out(self) -> Bool { @lapses >= lapses_to_give_out }
 
 pub fn Staircase.record(edit self, row: Row, is_right: Bool) {
@@ -85,6 +87,7 @@ pub fn Staircase.record(edit self, row: Row, is_right: Bool) {
   spec is_strong = (old @weakest_shown) is some(shown) and row.is_tenfold(old @bottle, shown)
   claim @lapses == old @lapses + (if is_strong and not is_right { 1 } else { 0 })
 
+  step = @next_step(is_right)
   if not is_right and @weakest_shown is some(shown) and row.is_tenfold(@bottle, shown) {
     @lapses += 1
   }
@@ -97,7 +100,7 @@ pub fn Staircase.record(edit self, row: Row, is_right: Bool) {
     @weakest_shown = max(ahead, @weakest_shown else ahead)
   }
 
-  direction = @next_step(is_right) else return
+  direction = step else return
   if @heading is some(heading) and heading != direction { @turns += 1 }
   @heading = direction
   @bottle += if direction is :weaker { 1 } else { -1 }
@@ -121,9 +124,9 @@ fn weakest_to_show(tallies: [Tally]) -> Int? {
   none
 }
 
-// There's no step past either end of the row.
+// Returns the step that one more answer leads to. There's none past either end of the row.
 fn Staircase.next_step(self, is_right: Bool) -> Direction? {
   if not is_right and @bottle > 0 { return :stronger }
-  if @streak >= right_to_step and @bottle < @tallies.size - 1 { return :weaker }
+  if is_right and @streak + 1 >= right_to_step and @bottle < @tallies.size - 1 { return :weaker }
   none
 }

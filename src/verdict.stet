@@ -64,8 +64,10 @@ pub fn judge(row: Row, stairs: Staircase) -> Verdict {
   claim if succeeds and result is :not_found(reason) {
     match reason {
       :gave_out => stairs.lapses >= 3
-      :stopped_too_soon => not stairs.is_over() and stairs.turns < 4
-      :guessing => not beats_luck(tallies) or tallies[0].missed >= tallies[0].right + 4
+      :stopped_too_soon => not stairs.is_over()
+        and (stairs.turns < 4 or (lead_of(tallies) > 0 and not beats_luck(tallies)))
+      :guessing => (not beats_luck(tallies) or tallies[0].missed >= tallies[0].right + 4)
+        and (stairs.is_over() or lead_of(tallies) <= 0)
       :never_missed => any at, tally in tallies {
         tally.right > 0 and every other in at..tallies.size { tallies[other].missed == 0 }
       }
@@ -75,17 +77,25 @@ pub fn judge(row: Row, stairs: Staircase) -> Verdict {
   }
 
   if stairs.has_given_out() { return :not_found(:gave_out) }
-  if not stairs.is_over() and stairs.turns < turns_for_early_stop {
-    return :not_found(:stopped_too_soon)
-  }
+  if was_stopped_too_soon(stairs) { return :not_found(:stopped_too_soon) }
 
+  // A run at the weakest bottle can end the test before the answers have had time to beat luck.
+  is_never_missed = not was_weakest_missed(stairs.tallies)
+  if is_never_missed and stairs.is_stuck_at_weakest() { return :not_found(:never_missed) }
   if looks_like_guessing(stairs.tallies) { return :not_found(:guessing) }
-  if not was_weakest_missed(stairs.tallies) { return :not_found(:never_missed) }
+  if is_never_missed { return :not_found(:never_missed) }
 
   estimate = fit.estimate(row, stairs.tallies)
   if estimate.threshold > row.strongest_level() { return :not_found(:above_row) }
   if estimate.threshold < row.weakest_level() { return :not_found(:below_row) }
   :found(estimate)
+}
+
+// Answers that are more often right than not may only have needed more rounds to beat luck.
+fn was_stopped_too_soon(stairs: Staircase) -> Bool {
+  if stairs.is_over() { return false }
+  is_ahead = stairs.tallies.sum(tally => tally.right - tally.missed) > 0
+  stairs.turns < turns_for_early_stop or (is_ahead and looks_like_guessing(stairs.tallies))
 }
 
 // This asks about the weakest bottle that was given, since most tests leave some closed.

@@ -28,6 +28,11 @@ test "never missing the weakest bottle finds nothing" {
   expect verdict("++-".repeat(4) + "+++++") == :not_found(:never_missed)
 }
 
+test "six in a row at the weakest bottle outrank guessing only if it was never missed" {
+  expect verdict("---++++++++", Row.of([1.0, 0.1])) == :not_found(:never_missed)
+  expect verdict("---++-++++++++", Row.of([1.0, 0.1])) == :not_found(:guessing)
+}
+
 test "one slip at the weakest bottle doesn't put the threshold in the row" {
   expect verdict("+".repeat(15) + "-" + "+".repeat(8)) == :not_found(:below_row)
 }
