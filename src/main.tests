@@ -329,6 +329,10 @@ test "a command line that can't be used is refused before the test begins" with 
     ("100.5 1", "at most 100"),
     ("1 nan", "number"),
     ("--rest=-1s", "a length of time"),
+    ("0.7", "two"),
+    ("0.7 0.07 0.70", "same"),
+    ("0.7 0.07 0", "percentage"),
+    ("--rest soon 0.7 0.07", "--rest"),
   )
 
   with_tool(() => {

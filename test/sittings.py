@@ -38,6 +38,10 @@ def copes_with_a_huge_row():
     code, output, _ = sit(lambda _, strength: strength >= 1e-148, strengths)
     assert code == 0 and 1e-149 < threshold(output) < 1e-147, output[-1000:]
 
+    # Six right answers go three bottles down. It's 13 from there to a tenfold step above the first.
+    code, output, _ = sit(lambda number, _: number <= 6, strengths)
+    assert code == 1 and "over after 22 rounds" in output and "given out" in output, output[-1000:]
+
 
 def blotters_are_unpredictable():
     # The same answers never give the same blotters twice.
