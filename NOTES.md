@@ -1,15 +1,11 @@
 # Notes
 
 ## Open questions
-- **Do the three misses of a nose that gives out have to be against the same shown bottle?** It's
-  taken that they don't. There's one count for the whole test, and a miss adds to it if it's at ten
-  times the strength of any bottle that was shown by then. That's the reading that stops sooner.
-- **Should a threshold ever have more than two digits?** It has to be printed as stronger than a
-  bottle that clearly wasn't smelled, and two digits can't always fall between close bottles. With
-  only 1.04% and 1%, missing all of 1% gives 1.1%, which is reported as above the strongest bottle.
-- **What should six in a row at the weakest bottle say, if it was missed earlier?** If the answers
-  haven't beaten luck, it still says that they look like guessing, and advises stronger dilutions.
-  `---++-++++++++` on the bottles 1 and 0.1 does that.
+- **Should there be a limit on the sittings that are left out of combining?** It's taken that there
+  isn't. But a guesser's sittings can be stopped by hand whenever they start to go badly, and then
+  only the lucky ones count. Over many dozens of sittings, that would get around rule 15.
+- **Is an end of the combined range compared with the bottles before it's rounded, or after?** It's
+  taken to be before, as for one sitting. So 0.00998% is below a weakest bottle of 0.01%.
 
 ## Rules that must always hold
 1. Nobody can predict the scented blotter from earlier rounds.
@@ -28,6 +24,10 @@
     missed at weaker ones.
 11. I'm never given a threshold, or another round, once my nose has given out.
 12. My threshold, as it's printed, is never at or below a bottle that I clearly couldn't smell.
+13. With a record, no answer is lost once the screen has moved on, and nothing that's already in my
+    record is ever changed.
+14. A sitting that's resumed or read back gets the same result as the same answers given in one go.
+15. Fewer than 1 in 100 guessers get a combined threshold.
 
 ## Other rules
 - A row has at least two bottles and no two alike, each above 0% and at most 100%. They're numbered
@@ -46,6 +46,22 @@
 - Bottles that the staircase never called for have no say in the threshold or its range. Neither goes
   more than a tenfold step below the weakest bottle that was given, or above the one that the
   strongest miss called for.
-- The threshold and its range are given to two significant digits.
+- The threshold and its range are given to two significant digits, even between close bottles. With
+  only 1.04% and 1%, missing all of 1% gives 1.1%, which is reported as above the strongest bottle.
 - The score sheet is printed even if no threshold is found, or a score from Go fails its check.
-  Nothing is saved.
+- A nose that gives out has one count of misses for the whole test. A miss adds to it if it's at ten
+  times the strength of any bottle that was shown by then.
+- Six in a row at the weakest bottle, if it was missed earlier and the answers haven't beaten luck,
+  is still said to look like guessing.
+- Nothing is saved without `--record` or `--resume`.
+- A sitting is in the record before its briefing is shown, so one that's stopped at once has 0
+  rounds. A resumed one keeps its date.
+- Rests aren't recorded. A sitting that's resumed after 10, 20, 30 or 40 rounds begins with a whole
+  rest, as long as that command's `--rest` says. `--report` takes no notice of `--rest`.
+- A sitting's line is malformed unless it has a real date and a valid row, strongest first. A round's
+  letters have to be capitals. Strengths go by their value, so 0.10 is 0.1.
+- Extra spaces, CR LF and a byte order mark don't damage a record. A note's # has to be the first
+  thing on its line, and the rest can be in any encoding.
+- `--report` can read a record that a test is using. If something else, such as an editor, saves the
+  record during a test, the next answer can't be saved.
+- `--record` is refused if the machine's time zone is unknown, since the date could be wrong.
