@@ -1,14 +1,9 @@
 // Leads the assistant through the rounds.
 import io
+import ./blotter { Blotter }
 import ./row { Row, percent }
 import ./staircase { Staircase }
 import ./tally { max_rounds }
-
-table Blotter | letter: Str {
-  a           | "A"
-  b           | "B"
-  c           | "C"
-}
 
 const rounds_between_rests = 10
 

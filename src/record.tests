@@ -1,0 +1,68 @@
+import ./helpers { after }
+
+const start = "sitting 2027-01-04 1 0.1 0.01\n"
+
+test "each sitting has its own date, row and answers" {
+  sittings = parse("{start}0.1 B B\n0.1 C A\n1 A A\nsitting 2026-02-28 5 0.5\n")
+  expect sittings.map(sitting => "{sitting.date}") == ["2027-01-04", "2026-02-28"]
+  expect sittings.map(sitting => sitting.row.strengths.size) == [3, 2]
+  expect sittings[0].stairs == after("+-+", Row.of([1.0, 0.1, 0.01]))
+  expect sittings[1].stairs == after("", Row.of([5.0, 0.5]))
+}
+
+test "a record may have no sitting" {
+  expect parse(each("", "\n", "# Hedione", " \t\n#sitting\n")).is_empty()
+}
+
+test "notes, and an editor's habits, make no difference" {
+  contents = each(
+    concat(["{start}0.1 B B\n0.1 C A"]),
+    concat(["# H", [0xe9], "dione\n\n{start}0.1 B B\n#0.1 A A\n  \n0.1 C A\n# tired"]),
+    concat(["\u{feff}sitting 2027-01-04 1 0.1 0.01\r\n0.1 B B\r\n\r\n0.1 C A\r"]),
+    concat(["sitting  2027-01-04\t1.0 0.1 1e-2 \n0.10 B B \n .1  C A\n"]),
+  )
+
+  expect parse(contents).map(sitting => sitting.stairs) == [after("+-", Row.of([1.0, 0.1, 0.01]))]
+}
+
+test "a sitting needs a real date and a valid row, strongest first" {
+  rest = each(
+    "",
+    "1 0.1",
+    "2027-02-29 1 0.1",
+    "2027-1-4 1 0.1",
+    "2027-01-04",
+    "2027-01-04 1",
+    "2027-01-04 0.1 1",
+    "2027-01-04 1 1.0",
+    "2027-01-04 1 0",
+    "2027-01-04 101 1",
+    "2027-01-04 1 0.1 nan",
+    "2027-01-04 1 0.1 # note",
+  )
+
+  expect parse("{start}sitting {rest}\n") fails Damage { line_number: 2, flaw: :bad_sitting }
+}
+
+test "a round needs a strength and two letters" {
+  line = each("0.1", "0.1 B", "0.1 B B B", "0.1 D A", "0.1 A b", "0.1 AB A", "0.1% A A", " # note")
+  expect parse("{start}{line}") fails Damage { line_number: 2, flaw: :bad_round }
+}
+
+test "a round that the test wouldn't have called for is damage, and the first is named" {
+  expect parse("\n0.1 A A\n{start}") fails Damage { line_number: 2, flaw: :before_sittings }
+  expect parse("# Hedione\n{start}0.1 B B\n0.01 C C\nnonsense\n") fails Damage {
+    line_number: 4,
+    flaw: :wrong_strength,
+  }
+
+  expect parse("sitting 2027-01-04 1 0.1\n1 A B\n1 C A\n1 C B\n1 B A\n\n1 A A\n") fails Damage {
+    line_number: 7,
+    flaw: :after_end,
+  }
+}
+
+test "whatever follows good lines, none of them is blamed" (tail: List<u8>) {
+  contents = concat([start, "0.1 A A\n", each("", "sitting ", "sitting 2027-01-04 ", "0.1 "), tail])
+  _ = parse(contents) catch damage { expect 3 <= damage.line_number <= contents.lines().size }
+}
