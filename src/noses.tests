@@ -1,5 +1,6 @@
 // Whole tests of simulated perfumers, whose true thresholds are known.
 import random
+import ./combining { Outcome, combine }
 import ./guessing { looks_like_guessing }
 import ./helpers { printed_threshold }
 import ./report
@@ -185,4 +186,63 @@ test "nor do more than that ever seem to beat luck, on any row, even for a round
 
 test "a threshold that's ten times outside the row is seldom found inside it" {
   expect count_found(Nose { threshold: each(2.0, -4.5), spread: 0.5, slips: 0.02 }, 300) <= 6
+}
+
+test "fewer than 1 in 100 guessers get a combined threshold, even by asking after every sitting" {
+  set_time_limit(120s)
+  row = each(Row.standard(), row_of_steps(10.0, 3))
+
+  // This assistant stops a sitting before it can be called guessing, so that it's left out.
+  is_spared = each(false, true)
+  var rng = random.new(1), lucky = 0
+  for _ in 0..1000 {
+    var outcomes = List<Outcome>()
+    while outcomes.size < 20 and combine(outcomes) is none {
+      var stairs = Staircase.new(row)
+      while not stairs.is_over() and not (is_spared and is_near_guessing(stairs)) {
+        stairs.record(row, rng.below(3) == 0)
+      }
+
+      outcomes.push(Outcome { row, verdict: judge(row, stairs) })
+    }
+
+    if combine(outcomes) is not none { lucky += 1 }
+  }
+
+  expect lucky < 10
+}
+
+fn is_near_guessing(stairs: Staircase) -> Bool {
+  lead = stairs.tallies.sum(tally => tally.right - tally.missed)
+  (stairs.turns >= 3 and lead <= 1)
+    or stairs.tallies[0].missed >= stairs.tallies[0].right + 3
+    or stairs.rounds == 49
+}
+
+// Returns how many of 100 combined ranges hold a nose's usual threshold. Each day's threshold is
+// off from that by `drift` tenfold steps, as a standard deviation.
+fn count_held(row: Row, spread: F64, drift: F64, sittings: Size) -> Int {
+  var rng = random.new(1), held = 0
+  for _ in 0..100 {
+    usual = -2.3 + 2.0 * rng.float()
+    outcomes = List.filled_by(sittings, _ => {
+      nose = Nose { threshold: usual + drift * rng.normal(), spread }
+      Outcome { row, verdict: nose.sit(row, edit rng) }
+    })
+
+    combined = combine(outcomes) else continue
+    if (combined.low else 0.0) <= 10.0.pow(usual) <= (combined.high else 100.0) { held += 1 }
+  }
+
+  held
+}
+
+test "the combined range holds the usual threshold of a nose that varies twofold between days" {
+  set_time_limit(120s)
+  expect count_held(Row.standard(), 0.5, 0.3, each(2, 3, 5, 12)) >= 85
+}
+
+test "it's too hopeful for a sharp nose on a coarse row, as README.md says" {
+  set_time_limit(120s)
+  expect count_held(row_of_steps(10.0, 6), 0.0, 0.0, 12) < 70
 }

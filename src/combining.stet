@@ -1,0 +1,79 @@
+// Combines the thresholds of several sittings.
+import ./row { Row, rounded_strength }
+import ./verdict { Verdict }
+
+pub data Outcome { row: Row, verdict: Verdict }
+
+// The strengths are in percent, to two digits. An end of the range is none if it's past every
+// bottle of the sittings that found a threshold.
+pub data Combined { found: Size, low: F64?, threshold: F64, high: F64? }
+
+// These two are in tenfold steps. A nose varies about twofold between days, however well a few
+// sittings happen to agree.
+const least_deviation = 0.3
+const least_reach = 0.2
+
+// An end can fall exactly on a bottle, or halfway between two roundings: 0.1% and 0.4% reach down
+// to 0.05%. This keeps the error in the logarithms from deciding such a tie.
+const log_error = 1e-11
+
+// A threshold as it was printed, and the ends of its row, as base-10 logarithms.
+data Finding { threshold: F64, weakest: F64, strongest: F64 }
+
+pub fn combine(outcomes: [Outcome]) -> Combined? {
+  // It takes two thresholds, from more than half of the sittings that aren't left out.
+  spec found = outcomes.count(outcome => outcome.verdict is :found(_))
+  spec left_out =
+    outcomes.count(outcome => outcome.verdict is :not_found(:stopped_too_soon | :gave_out))
+  claim (result is not none) == (found >= 2 and 2 * found > outcomes.size - left_out)
+  claim if result is some(combined) { combined.found == found }
+
+  // Lucky days never outvote as many days of guessing.
+  claim if result is not none {
+    found > outcomes.count(outcome => outcome.verdict is :not_found(:guessing))
+  }
+
+  findings = outcomes.filter_map(outcome => outcome.finding())
+  counted = outcomes.count(outcome => not outcome.is_left_out())
+  if findings.size < 2 or 2 * findings.size <= counted { return none }
+
+  (mean, reach) = mean_and_reach(findings.map(finding => finding.threshold))
+  (low, high) = (mean - reach, mean + reach)
+  is_open_below = findings.all(finding => low < finding.weakest - log_error)
+  is_open_above = findings.all(finding => high > finding.strongest + log_error)
+  Combined {
+    found: findings.size,
+    low: if is_open_below { none } else { in_two_digits(low) },
+    threshold: in_two_digits(mean),
+    high: if is_open_above { none } else { in_two_digits(high) },
+  }
+}
+
+fn Outcome.is_left_out(self) -> Bool { @verdict is :not_found(:stopped_too_soon | :gave_out) }
+
+fn Outcome.finding(self) -> Finding? {
+  :found(estimate) = @verdict else return none
+  Finding {
+    threshold: rounded_strength(estimate.threshold).log10(),
+    weakest: @row.strengths[@row.strengths.size - 1].log10(),
+    strongest: @row.strengths[0].log10(),
+  }
+}
+
+// Returns the middle of the range, and how far it reaches to each side.
+fn mean_and_reach(logs: [F64]) -> (F64, F64) {
+  require logs.size >= 2
+
+  count = F64(logs.size)
+  mean = logs.sum() / count
+  deviation = (logs.sum(log => (log - mean).powi(2)) / (count - 1.0)).sqrt()
+  (mean, max(2.0 * max(deviation, least_deviation) / count.sqrt(), least_reach))
+}
+
+// This doesn't go by way of a Level, since rounding twice can change the second digit.
+fn in_two_digits(log: F64) -> F64 {
+  exponent = log.floor().to_int() else panic("a strength's logarithm is finite")
+  digits = 10.0.pow(1.0 + log - F64(exponent) + log_error).round().to_int()
+    else panic("that's from 10 to 100")
+  F64.from_decimal(digits, exponent - 1)
+}
