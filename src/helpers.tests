@@ -1,4 +1,4 @@
-import ./row { Row }
+import ./row { Row, Strength }
 import ./staircase { Staircase }
 
 // Plays answers such as "++-", where + is right and - is a miss.
@@ -11,4 +11,16 @@ pub fn after(answers: Str, row: Row = Row.standard()) -> Staircase {
 // Returns the percentage that the perfumer reads.
 pub fn printed_threshold(screen: Str) -> F64 {
   (screen.cut_text("Threshold: ").1 else "").cut('%').0.to_float() else panic("no threshold")
+}
+
+// Returns a record's lines for a sitting with such answers.
+pub fn recorded(date: Str, strengths: [Strength], answers: Str) -> Text {
+  row = Row.of(strengths)
+  var lines = "sitting {date} {strengths.map(strength => "{strength}").join(" ")}\n"
+  for played, answer in answers.bytes {
+    letters = if answer == '+' { ["A A", "B B", "C C"] } else { ["A B", "B C", "C A"] }
+    lines.add("{strengths[after(answers[..played], row).bottle]} {letters[played % 3]}\n")
+  }
+
+  lines
 }

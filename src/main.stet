@@ -1,12 +1,15 @@
 // sniff [--rest TIME] [PERCENT...]
+// sniff --report FILE
 //
-// Exits with 0 if the threshold was found, 1 if it wasn't, 2 for a wrong command line or failed
-// input or output, and 3 if a normal score from Go failed its check.
+// Exits with 0 if the threshold was found, 1 if it wasn't, 2 for a wrong command line, a record
+// that can't be used or failed input or output, and 3 if a normal score from Go failed its check.
 import cli
 import io
 import ./bench
+import ./combining { Outcome, combine }
 import ./go_math { GoMath }
 import ./normal { BadScore }
+import ./record { Damage }
 import ./report
 import ./row { Row, Strength }
 import ./staircase { Staircase }
@@ -15,18 +18,22 @@ import ./verdict { judge }
 // Go's answers only get in through the function that checks them against the table.
 claim never uses GoMath except [normal.score]
 
-// Rounds are only shown and counted by the function that claims to do it fairly.
+// Rounds are only shown and counted by the function that claims to do it fairly, or counted again
+// from a record.
 claim never uses bench.show_round except [bench.play_round]
-claim never uses Staircase.record except [bench.play_round]
+claim never uses Staircase.record except [bench.play_round, record.Sitting.replay]
 claim never uses bench.play_round except [bench.run_test]
 
 // Guides a blind sniff test, and estimates the weakest dilution that a perfumer can detect.
 data Options {
   strengths: List<Strength>,  // each bottle's strength (default: 10 3 1 0.3 ... 0.0003)
   rest: Duration = 2m,        // how long to rest after every ten rounds, or 0s for no rests
-}
+  report: cli.File?,          // give the result of each sitting in this record, and combine them
+} where strengths.is_empty() or report is none, "--report takes its bottles from the record"
 
-Options is cli.Cli { strengths as "PERCENT", rest as "--rest TIME" }
+Options is cli.Cli {
+  strengths as "PERCENT", rest as "--rest TIME", report as "--report FILE"
+}
 
 fn Options.row(self) -> Row {
   if @strengths.is_empty() { Row.standard() } else { Row.of(@strengths) }
@@ -88,14 +95,62 @@ fn conclude(row: Row, stairs: Staircase) -> Bool {
   outcome is :found(_)
 }
 
+// Prints each sitting's verdict, and returns whether they have a combined threshold.
+fn report_on(path: Path) -> Bool {
+  claim never uses files except [files.read]
+
+  // Each sitting is judged by the function that judges a test at the bench.
+  claim before judge(row, stairs) {
+    last record.parse returned sittings
+      and sittings.get(judge.calls.size) is some(sitting)
+      and identical(row, sitting.row)
+      and stairs == sitting.stairs
+  }
+
+  claim if succeeds {
+    last combine returned combined and result == (combined is not none)
+  }
+
+  claim if succeeds { normal.score never failed }
+
+  // A damaged record gets no part of a report.
+  claim before io.write_stdout(_) { record.parse returned _ }
+
+  sittings = record.parse(io.read(path))
+  var outcomes = List<Outcome>()
+  for index, sitting in sittings {
+    outcome = judge(sitting.row, sitting.stairs)
+    io.write_stdout(report.entry(index + 1, sitting, outcome))
+    outcomes.push(Outcome { row: sitting.row, verdict: outcome })
+  }
+
+  combined = combine(outcomes)
+  io.write_stdout(report.combined_conclusion(combined, sittings.size))
+  combined is not none
+}
+
+// Does what the command line asks, and returns whether a threshold was found.
+fn carry_out(options: Options, row: Row) -> Bool {
+  if options.report is some(file) { return report_on(file.path()) }
+  run(row, options.rest)
+}
+
 fn main() -> u8 {
   // Once a test has begun, the exit code is 0 just if its threshold was found and printed, and 1
   // just if it was said not to be. Only the command line can keep a test from beginning.
   claim run never called or (result == 0) == (run returned true)
   claim run never called or (result == 1) == (run returned false)
-  claim run called or (last cli.report returned code and result == code)
+  claim run called or report_on called or (last cli.report returned code and result == code)
   claim run.calls.size <= 1
-  claim never uses Stdout except [cli.read, cli.report, run]
+  claim never uses Stdout except [cli.read, cli.report, run, report_on]
+
+  // A report is only made if it's asked for, and its exit code goes by the combined threshold.
+  claim before report_on(_) {
+    last cli.read<Options> returned options and options.report is not none
+  }
+
+  claim report_on never called or (result == 0) == (report_on returned true)
+  claim report_on never called or (result == 1) == (report_on returned false)
 
   // The test is of the row and the rests on the command line.
   claim before run(row, rest_time) {
@@ -106,9 +161,10 @@ fn main() -> u8 {
 
   options = cli.read<Options>("sniff") catch e { return cli.report(e) }
   bottles = options.row() catch problem { return cli.report(cli.invalid("sniff", problem.message)) }
-  was_found = run(bottles, options.rest) catch e {
+  was_found = carry_out(options, bottles) catch e {
     return match e {
       io.Error(problem) => io.report(2, "sniff: {problem}")
+      Damage(damage) => io.report(2, "sniff: {damage}")
       BadScore(bad) => io.report(3, "sniff: no estimate, since {bad}")
     }
   }

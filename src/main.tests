@@ -1,9 +1,11 @@
 // These tests run the real main on a simulated machine.
 import random
 import tasks
-import server/scenarios { HostProcess, run_command, start_command }
+import server/scenarios {
+  CommandResult, HostProcess, read_file, run_command, start_command, write_file,
+}
 import ./go_math { GoMath }
-import ./helpers { printed_threshold }
+import ./helpers { printed_threshold, recorded }
 import ./model { Sitting }
 
 fn with_tool(scene: fn()) { scenarios.run(main, autostart: false, scene) }
@@ -339,5 +341,159 @@ test "a command line that can't be used is refused before the test begins" with 
     refused = run_command(arguments)
     expect refused.exit_code == 2 and refused.stdout == ""
     expect refused.stderr.contains(message)
+  })
+}
+
+const halves: List<Strength> = [10.0, 5.0, 2.5, 1.25, 0.625]
+const tenths: List<Strength> = [1.0, 0.1, 0.01]
+const steady = "++-++-++-++-++-++"
+
+const steady_on_halves = """
+  17 rounds
+  Threshold: 1.8% (smelled half of the time, not counting lucky guesses)
+  Plausible range: from below the weakest bottle to 2.5% (about 9 chances in 10)
+  """
+
+const too_few = "Combined threshold not found: too few sittings found one.\n"
+
+// Runs a command that has to leave the record r.txt as it was.
+fn run_on_record(contents: Str, arguments: Str, input: Str = "") -> CommandResult {
+  write_file("r.txt", contents)
+  outcome = run_command(arguments, input: input)
+  expect read_file("r.txt") == contents
+  outcome
+}
+
+fn expect_report(contents: Str, exit_code: Int, stdout: Str) {
+  expect run_on_record(contents, "--report r.txt") == CommandResult { exit_code, stdout }
+}
+
+fn is_refusal(outcome: CommandResult, message: Str) -> Bool {
+  outcome.exit_code == 2 and outcome.stdout == "" and outcome.stderr.contains(message)
+}
+
+test "a report gives each sitting's result, and combines those that found one" with scenarios {
+  standard = Row.standard().strengths
+  sittings = [
+    recorded("2027-01-04", standard, "++++-++-++-++-++-++"),
+    recorded("2027-01-04", standard, "++++++--------"),
+    recorded("2027-01-05", standard, "+"),
+    recorded("2027-01-05", [1.0, 0.1], "----"),
+    recorded("2027-01-06", standard, "+++-++++--++-+++-++-+-++"),
+  ]
+
+  contents = "# Iso E Super in ethanol\n\n{sittings.join("\n# another sitting\n")}"
+  with_tool(() => expect_report(contents.trim_end(), 0, """
+    Sitting 1, 2027-01-04, 19 rounds
+    Threshold: 0.017% (smelled half of the time, not counting lucky guesses)
+    Plausible range: from 0.0032% to 0.03% (about 9 chances in 10)
+
+    Sitting 2, 2027-01-04, 14 rounds
+    Threshold not found: the nose seems to have given out. Test again another day.
+
+    Sitting 3, 2027-01-05, 1 round
+    Threshold not found: the test was stopped too soon.
+
+    Sitting 4, 2027-01-05, 4 rounds
+    Threshold not found: the answers look like guessing. Rest, or try stronger dilutions.
+
+    Sitting 5, 2027-01-06, 24 rounds
+    Threshold: 0.046% (smelled half of the time, not counting lucky guesses)
+    Plausible range: from 0.017% to 0.093% (about 9 chances in 10)
+
+    Combined threshold: 0.028% (from 2 of 5 sittings)
+    Plausible range: from 0.01% to 0.076% (about 9 chances in 10)
+
+    """))
+}
+
+test "sittings on different rows are combined" with scenarios {
+  contents = recorded("2026-12-30", tenths, "+-++++++-+++-++-+++-+++++-")
+    + recorded("2026-12-31", halves, steady)
+    + recorded("2027-01-02", tenths, steady)
+  with_tool(() => expect_report(contents, 0, """
+    Sitting 1, 2026-12-30, 26 rounds
+    Threshold: 0.017% (smelled half of the time, not counting lucky guesses)
+    Plausible range: from below the weakest bottle to 0.063% (about 9 chances in 10)
+
+    Sitting 2, 2026-12-31, {steady_on_halves}
+
+    Sitting 3, 2027-01-02, 17 rounds
+    Threshold: 0.032% (smelled half of the time, not counting lucky guesses)
+    Plausible range: from below the weakest bottle to 0.1% (about 9 chances in 10)
+
+    Combined threshold: 0.099% (from 3 of 3 sittings)
+    Plausible range: from below the weakest bottle to 1.8% (about 9 chances in 10)
+
+    """))
+}
+
+test "thresholds from just half of the sittings aren't combined" with scenarios {
+  contents = recorded("2027-01-02", halves, steady)
+    + recorded("2027-01-03", [1.0, 0.1], "----")
+    + recorded("2027-01-04", halves, steady)
+    + recorded("2027-01-05", [1.0, 0.1], "++++++++")
+  with_tool(() => expect_report(contents, 1, """
+    Sitting 1, 2027-01-02, {steady_on_halves}
+
+    Sitting 2, 2027-01-03, 4 rounds
+    Threshold not found: the answers look like guessing. Rest, or try stronger dilutions.
+
+    Sitting 3, 2027-01-04, {steady_on_halves}
+
+    Sitting 4, 2027-01-05, 8 rounds
+    Threshold not found: the weakest bottle that was given was never missed, so it may lie lower.
+
+    {too_few}
+    """))
+}
+
+test "twelve sittings that agree get the narrowest range" with scenarios {
+  var contents = "", expected = ""
+  for day in 1..=12 {
+    contents.add(recorded("2026-12-{day.zero_pad(2)}", halves, steady))
+    expected.add("Sitting {day}, 2026-12-{day.zero_pad(2)}, {steady_on_halves}\n\n")
+  }
+
+  with_tool(() => expect_report(contents, 0, """
+    {expected}Combined threshold: 1.8% (from 12 of 12 sittings)
+    Plausible range: from 1.1% to 2.9% (about 9 chances in 10)
+
+    """))
+}
+
+test "a record with no sitting has no combined threshold" with scenarios {
+  with_tool(() => expect_report(each("", "# Hedione\n"), 1, too_few))
+}
+
+test "a wrong score from Go ends a report" with scenarios {
+  GoMath.erfinv.answer_next(F64.infinity())
+  with_tool(() => {
+    ended = run_on_record(recorded("2027-01-04", halves, steady).repeat(3), "--report r.txt")
+    expect ended.exit_code == 3 and ended.stdout == "" and ended.stderr.contains("fit the table")
+  })
+}
+
+test "a damaged record is refused" with scenarios {
+  (contents, line) = each(
+    ("# Hedione\nsitting 2027-01-04 1 0.1 0.01\n0.1 B B\n0.01 C C\n", "line 4"),
+    ("sitting 2027-01-04 1 0.1\n1 A B\n1 C A\n1 C B\n1 B A\n\n1 A A\n", "line 7"),
+    ("sitting 2027-01-04 1 0.1\n1 A\nsitting 2027-01-05 1 0.1", "line 2"),
+  )
+
+  arguments = "--report r.txt"
+  with_tool(() => {
+    expect is_refusal(run_on_record(contents, arguments, "a\n"), line)
+  })
+}
+
+test "a command line that can't be used on a record makes no file, and changes none"
+    with scenarios {
+  (arguments, message) =
+    each(("--report r.txt 1 0.1", "bottles from the record"), ("--report new.txt", "no such file"))
+
+  with_tool(() => {
+    expect is_refusal(run_on_record("sitting 2027-01-04 1 0.1", arguments, "a\n"), message)
+    expect read_file("new.txt") is none
   })
 }

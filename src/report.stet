@@ -1,6 +1,8 @@
 // Words the results.
 import unicode
+import ./combining { Combined }
 import ./fit { Estimate }
+import ./record { Sitting }
 import ./row { Level, Row, percent, rounded_strength }
 import ./staircase { Staircase }
 import ./tally { Tally }
@@ -63,11 +65,33 @@ fn finding(row: Row, estimate: Estimate) -> Text {
   // No answer says how far the range goes past an end of the row, so no number is given there.
   is_open_below = estimate.low < row.weakest_level()
   is_open_above = estimate.high > row.strongest_level()
-  low = if is_open_below { "below the weakest bottle" } else { rounded(estimate.low) }
-  high = if is_open_above { "above the strongest bottle" } else { rounded(estimate.high) }
+  low = if is_open_below { none } else { rounded_strength(estimate.low) }
+  high = if is_open_above { none } else { rounded_strength(estimate.high) }
   """
     Threshold: {rounded(estimate.threshold)} (smelled half of the time, not counting lucky guesses)
-    Plausible range: from {low} to {high} (about 9 chances in 10)
+    {plausible_range(low, high)}
+
+    """
+}
+
+fn plausible_range(low: F64?, high: F64?) -> Text {
+  start = if low is some(strength) { percent(strength) } else { "below the weakest bottle" }
+  end = if high is some(strength) { percent(strength) } else { "above the strongest bottle" }
+  "Plausible range: from {start} to {end} (about 9 chances in 10)"
+}
+
+// Returns one sitting's part of the report on a record.
+pub fn entry(number: Int, sitting: Sitting, verdict: Verdict) -> Text {
+  rounds = sitting.stairs.rounds.with_noun("round", "rounds")
+  "Sitting {number}, {sitting.date}, {rounds}\n{conclusion(sitting.row, verdict)}\n"
+}
+
+pub fn combined_conclusion(outcome: Combined?, sittings: Size) -> Text {
+  combined = outcome else return "Combined threshold not found: too few sittings found one.\n"
+  source = "from {combined.found} of {sittings} sittings"
+  """
+    Combined threshold: {percent(combined.threshold)} ({source})
+    {plausible_range(combined.low, combined.high)}
 
     """
 }
