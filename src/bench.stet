@@ -1,6 +1,8 @@
 // Leads the assistant through the rounds.
 import io
 import ./blotter { Blotter }
+import ./record { Round }
+import ./recording { Recorder }
 import ./row { Row, percent }
 import ./staircase { Staircase }
 import ./tally { max_rounds }
@@ -17,21 +19,24 @@ const briefing = """
   """
 
 // Plays rounds until the test is over, or the assistant stops it.
-pub fn run_test(row: Row, rest_time: Duration, edit stairs: Staircase) {
+pub fn run_test(row: Row, rest_time: Duration, edit stairs: Staircase, edit recorder: Recorder?) {
   require stairs.tallies.size == row.strengths.size and stairs.rounds == 0
 
   claim stairs.tallies.size == row.strengths.size
   claim never uses show_round except [play_round]
 
   // Each round takes up the staircase as the one before left it, and nothing else changes it.
-  claim before play_round(played_row, played, _) {
+  claim before play_round(played_row, played, _, _) {
     identical(played_row, row) and is_as_played(played, old stairs)
   }
 
   claim if succeeds { is_as_played(stairs, old stairs) }
 
   // The test goes on until it's over or the assistant stops it, and no further.
-  claim before play_round(_, played, _) { not played.is_over() and play_round never returned false }
+  claim before play_round(_, played, _, _) {
+    not played.is_over() and play_round never returned false
+  }
+
   claim if succeeds {
     stairs.is_over() or play_round returned false or rest returned false
   }
@@ -39,16 +44,21 @@ pub fn run_test(row: Row, rest_time: Duration, edit stairs: Staircase) {
   claim play_round.calls.size <= 50
 
   // A nose that has given out gets no other round, and isn't kept waiting for one.
-  claim before play_round(_, played, _) { played.lapses < 3 }
+  claim before play_round(_, played, _, _) { played.lapses < 3 }
   claim before rest(_, _) {
-    last play_round(_, played, _) returned _ and played.lapses < 3
+    last play_round(_, played, _, _) returned _ and played.lapses < 3
   }
 
   // No round is played until the nose has had a whole rest for every ten rounds before it.
   claim before rest(time, _) { time == rest_time }
-  claim before play_round(_, played, _) {
+  claim before play_round(_, played, _, _) {
     rest.calls.size == played.rounds / 10 and rest never returned false
   }
+
+  // With a record, every round is recorded, and nothing is shown after one that couldn't be saved.
+  claim before play_round(_, _, _, given) { (given is none) == (old recorder is none) }
+  claim before io.write_stdout(_) { Recorder.save never failed }
+  claim if succeeds { Recorder.save never failed }
 
   var input = io.stdin()
   io.write_stdout("{briefing}It takes about 30 rounds, and never more than {max_rounds}.\n")
@@ -58,7 +68,7 @@ pub fn run_test(row: Row, rest_time: Duration, edit stairs: Staircase) {
     invariant rest.calls.size == max(stairs.rounds - 1, 0) / 10 and rest never returned false
 
     if is_rest_due(stairs.rounds) and not rest(rest_time, edit input) { return }
-    if not play_round(row, edit stairs, edit input) { return }
+    if not play_round(row, edit stairs, edit input, edit recorder) { return }
   }
 }
 
@@ -66,7 +76,7 @@ spec fn is_as_played(stairs: Staircase, start: Staircase) -> Bool {
   if play_round never called {
     stairs == start
   } else {
-    last play_round(_, latest, _) returned _ and stairs == latest
+    last play_round(_, latest, _, _) returned _ and stairs == latest
   }
 }
 
@@ -104,7 +114,12 @@ fn in_words(time: Duration) -> Text {
 }
 
 // Returns false if the assistant stops the test instead of entering a pick.
-fn play_round(row: Row, edit stairs: Staircase, edit input: io.Reader) -> Bool {
+fn play_round(
+  row: Row,
+  edit stairs: Staircase,
+  edit input: io.Reader,
+  edit recorder: Recorder?,
+) -> Bool {
   require stairs.tallies.size == row.strengths.size and stairs.rounds < max_rounds
 
   claim stairs.tallies.size == row.strengths.size
@@ -148,6 +163,20 @@ fn play_round(row: Row, edit stairs: Staircase, edit input: io.Reader) -> Bool {
 
   claim never uses Stdout except [show_round, read_pick]
 
+  // With a record, an answer only counts once it's saved, just as it was shown and entered. Nothing
+  // is shown in between.
+  claim (recorder is none) == (old recorder is none) and Recorder.save.calls.size <= 1
+  claim before Staircase.record(_, _, _) { old recorder is none or Recorder.save returned _ }
+  claim before Recorder.save(_, round) {
+    last show_round(_, _, bottle, scented) returned _
+      and last read_pick returned entered
+      and row.strengths.get(bottle) == round.strength
+      and round.scented == scented
+      and entered == round.pick
+  }
+
+  claim before io.write_stdout(_) { read_pick never returned _ }
+
   // Whatever the bottles' numbers, a miss is followed by more of the material if the row has a
   // stronger bottle, and only a second right answer in a row is followed by less.
   claim if succeeds {
@@ -163,6 +192,10 @@ fn play_round(row: Row, edit stairs: Staircase, edit input: io.Reader) -> Bool {
   scented = Blotter.all[Random.below(3)]
   show_round(stairs.rounds + 1, row, stairs.bottle, scented)
   pick = read_pick(edit input) else return false
+  if edit recorder is some(saver) {
+    saver.save(Round { strength: row.strengths[stairs.bottle], scented, pick })
+  }
+
   stairs.record(row, pick == scented)
   true
 }

@@ -1,15 +1,17 @@
-// sniff [--rest TIME] [PERCENT...]
+// sniff [--rest TIME] [--record FILE] [PERCENT...]
 // sniff --report FILE
 //
 // Exits with 0 if the threshold was found, 1 if it wasn't, 2 for a wrong command line, a record
 // that can't be used or failed input or output, and 3 if a normal score from Go failed its check.
 import cli
 import io
+import zone
 import ./bench
 import ./combining { Outcome, combine }
 import ./go_math { GoMath }
 import ./normal { BadScore }
 import ./record { Damage }
+import ./recording { Recorder, Refusal }
 import ./report
 import ./row { Row, Strength }
 import ./staircase { Staircase }
@@ -24,15 +26,25 @@ claim never uses bench.show_round except [bench.play_round]
 claim never uses Staircase.record except [bench.play_round, record.Sitting.replay]
 claim never uses bench.play_round except [bench.run_test]
 
+// No file is changed, except by adding a line to the end of a record.
+claim never uses files except [files.read, io.open_appender, io.Appender.add, io.Appender.sync]
+claim never uses io.Appender.add except [Recorder.add_line]
+
 // Guides a blind sniff test, and estimates the weakest dilution that a perfumer can detect.
 data Options {
   strengths: List<Strength>,  // each bottle's strength (default: 10 3 1 0.3 ... 0.0003)
   rest: Duration = 2m,        // how long to rest after every ten rounds, or 0s for no rests
+  record: cli.File?,          // add the test to this record, answer by answer
   report: cli.File?,          // give the result of each sitting in this record, and combine them
-} where strengths.is_empty() or report is none, "--report takes its bottles from the record"
+}
+  where record is none or report is none, "give only one of --record and --report",
+    strengths.is_empty() or report is none, "--report takes its bottles from the record"
 
 Options is cli.Cli {
-  strengths as "PERCENT", rest as "--rest TIME", report as "--report FILE"
+  strengths as "PERCENT",
+  rest as "--rest TIME",
+  record as "--record FILE",
+  report as "--report FILE"
 }
 
 fn Options.row(self) -> Row {
@@ -40,20 +52,21 @@ fn Options.row(self) -> Row {
 }
 
 // Returns whether the threshold was found.
-fn run(row: Row, rest_time: Duration) -> Bool {
+fn run(row: Row, rest_time: Duration, take recorder: Recorder?) -> Bool {
   // There's one test, and it starts with no answers.
-  claim before bench.run_test(played_row, rest, stairs) {
+  claim before bench.run_test(played_row, rest, stairs, given) {
     bench.run_test never called
       and identical(played_row, row)
       and rest == rest_time
       and stairs == Staircase.new(row)
+      and (given is none) == (old recorder is none)
   }
 
   // There's one result, and it's about the rounds as that test left them.
   claim before conclude(judged_row, stairs) {
     conclude never called
       and identical(judged_row, row)
-      and last bench.run_test(_, _, played) returned _
+      and last bench.run_test(_, _, played, _) returned _
       and stairs == played
   }
 
@@ -61,7 +74,7 @@ fn run(row: Row, rest_time: Duration) -> Bool {
   claim never uses Stdout except [bench.run_test, conclude]
 
   var stairs = Staircase.new(row)
-  bench.run_test(row, rest_time, edit stairs)
+  bench.run_test(row, rest_time, edit stairs, edit recorder)
   conclude(row, stairs)
 }
 
@@ -132,7 +145,8 @@ fn report_on(path: Path) -> Bool {
 // Does what the command line asks, and returns whether a threshold was found.
 fn carry_out(options: Options, row: Row) -> Bool {
   if options.report is some(file) { return report_on(file.path()) }
-  run(row, options.rest)
+  recorder = if options.record is some(file) { recording.begin(file.path(), row) } else { none }
+  run(row, options.rest, recorder)
 }
 
 fn main() -> u8 {
@@ -152,10 +166,11 @@ fn main() -> u8 {
   claim report_on never called or (result == 0) == (report_on returned true)
   claim report_on never called or (result == 1) == (report_on returned false)
 
-  // The test is of the row and the rests on the command line.
-  claim before run(row, rest_time) {
+  // The test is of the row and the rests on the command line, and is recorded if that asks.
+  claim before run(row, rest_time, recorder) {
     last cli.read<Options> returned options
       and rest_time == options.rest
+      and (recorder is none) == (options.record is none)
       and (options.strengths.is_empty() or is_permutation(row.strengths, options.strengths))
   }
 
@@ -165,6 +180,8 @@ fn main() -> u8 {
     return match e {
       io.Error(problem) => io.report(2, "sniff: {problem}")
       Damage(damage) => io.report(2, "sniff: {damage}")
+      Refusal(refusal) => io.report(2, "sniff: {refusal.message}")
+      zone.UnknownZone(unknown) => io.report(2, "sniff: can't tell today's date: {unknown}")
       BadScore(bad) => io.report(3, "sniff: no estimate, since {bad}")
     }
   }

@@ -1,8 +1,10 @@
 // These tests run the real main on a simulated machine.
 import random
+import sim
 import tasks
+import time
 import server/scenarios {
-  CommandResult, HostProcess, read_file, run_command, start_command, write_file,
+  CommandResult, HostProcess, main_host, read_file, run_command, start_command, write_file,
 }
 import ./go_math { GoMath }
 import ./helpers { printed_threshold, recorded }
@@ -481,7 +483,7 @@ test "a damaged record is refused" with scenarios {
     ("sitting 2027-01-04 1 0.1\n1 A\nsitting 2027-01-05 1 0.1", "line 2"),
   )
 
-  arguments = "--report r.txt"
+  arguments = each("--report r.txt", "--record r.txt 1 0.1 0.01")
   with_tool(() => {
     expect is_refusal(run_on_record(contents, arguments, "a\n"), line)
   })
@@ -489,11 +491,160 @@ test "a damaged record is refused" with scenarios {
 
 test "a command line that can't be used on a record makes no file, and changes none"
     with scenarios {
-  (arguments, message) =
-    each(("--report r.txt 1 0.1", "bottles from the record"), ("--report new.txt", "no such file"))
+  (arguments, message) = each(
+    ("--report r.txt 1 0.1", "bottles from the record"),
+    ("--report new.txt", "no such file"),
+    ("--record new.txt --report r.txt", "only one of"),
+    ("--record new.txt 1", "at least two bottles"),
+  )
 
   with_tool(() => {
     expect is_refusal(run_on_record("sitting 2027-01-04 1 0.1", arguments, "a\n"), message)
     expect read_file("new.txt") is none
+  })
+}
+
+fn saved() -> Text { read_file("r.txt") else panic("there's no record") }
+
+fn set_clock(moment: Str) {
+  scenarios.move_clock((time.parse(moment) else panic("that's no time")) - Clock.now())
+}
+
+// Gives one answer, and returns the line that the record should get for it.
+fn answer_for_record(sniff: HostProcess, is_right: Bool) -> Text {
+  (scented, strength) = instruction(sniff)
+  pick: Text = if is_right { scented } else if scented == "A" { "B" } else { "A" }
+  sniff.type_text("{pick.lower_ascii()}\n")
+  "{strength} {scented} {pick}\n"
+}
+
+const opening = "sitting 2027-01-04 1 0.1 0.01\n"
+
+test "a new record has the sitting and its answered rounds after Ctrl-C" with scenarios {
+  with_tool(() => {
+    set_clock("2027-01-04T12:00:00Z")
+    sniff = start_command("--record r.txt 0.01 1 0.1")
+    rounds = answer_for_record(sniff, true) + answer_for_record(sniff, false)
+    sniff.type_text("d\n")
+    expect screen(sniff).contains("Round 3")
+    sniff.signal(:int)
+    expect sniff.wait_for_exit(1s) is not none and saved() == opening + rounds
+  })
+}
+
+test "a sitting gets the local date" with scenarios {
+  (time_zone, date) = each(("UTC", "2027-01-04"), ("JST-9", "2027-01-05"))
+  scenarios.run(main, autostart: false, settings: ["TZ={time_zone}"], () => {
+    set_clock("2027-01-04T20:00:00Z")
+    expect run_command("--record r.txt 1 0.1").exit_code == 1
+    expect saved() == "sitting {date} 1 0.1\n"
+  })
+}
+
+test "an unknown time zone makes no record" with scenarios {
+  scenarios.run(main, autostart: false, settings: ["TZ=Nowhere/Special"], () => {
+    expect is_refusal(run_command("--record r.txt"), "today's date")
+    expect read_file("r.txt") is none
+  })
+}
+
+test "a sitting starts on a line of its own, after all that the record had" with scenarios {
+  (contents, line_end) = each(
+    ("", ""),
+    ("# Hedione", "\n"),
+    ("{opening}0.1 A A", "\n"),
+    ("\u{feff}{opening}0.10  A A\r\n\r\n", ""),
+  )
+
+  with_tool(() => {
+    set_clock("2027-01-04T12:00:00Z")
+    write_file("r.txt", contents)
+    expect run_command("--record r.txt 1 0.1 0.01").exit_code == 1
+    expect saved() == "{contents}{line_end}{opening}"
+  })
+}
+
+test "an answer that can't be saved ends the test, and leaves no part of its line" with scenarios {
+  is_full = each(true, false)
+  with_tool(() => {
+    sniff = start_command("--record r.txt")
+    answer(sniff, 0.0)
+    (shown, contents) = (screen(sniff), saved())
+    main_host()
+      .edit_disk(disk => if is_full { disk.free_bytes = 3 } else { disk.failing_syncs = 1 })
+    answer(sniff, 0.0)
+    expect sniff.wait_for_exit(1s) == 2 and sniff.stderr().contains("r.txt")
+    expect sniff.stdout() == shown and saved() == contents
+  })
+}
+
+test "so does one whose record was saved by an editor, or removed" with scenarios {
+  edited: Text? = each("# Hedione\n", none)
+  with_tool(() => {
+    sniff = start_command("--record r.txt")
+    shown = screen(sniff)
+    if edited is some(contents) {
+      write_file("r.txt", contents)
+    } else {
+      scenarios.remove_file("r.txt")
+    }
+
+    answer(sniff, 0.0)
+    expect sniff.wait_for_exit(1s) == 2 and sniff.stdout() == shown
+    expect read_file("r.txt") == edited
+  })
+}
+
+test "a record that's in use can be reported on, but takes no other test" with scenarios {
+  with_tool(() => {
+    sniff = start_command("--record r.txt")
+    answer(sniff, 0.0)
+    expect screen(sniff).contains("Round 2")
+    contents = saved()
+    expect is_refusal(run_command("--record ./r.txt", input: "a\n"), "another test is using")
+    expect run_command("--report r.txt").stdout.contains(", 1 round\n") and saved() == contents
+
+    sniff.signal(:kill)
+    expect sniff.wait_for_exit(1s) is not none and run_command("--record r.txt").exit_code == 1
+  })
+}
+
+test "two tests that start at once never mix their lines" with scenarios {
+  operation = each(1..=60)
+  with_tool(() => {
+    (first, second) = sim.pause_at_file_operation(
+      operation,
+      1m,
+      () => run_command("--record r.txt 1 0.1", input: "a\nb\n"),
+      _ => run_command("--record r.txt 5 0.5", input: "a\nb\n"),
+    )
+
+    if operation == 60 { expect second is none }  // So no operation was left out.
+
+    outcomes: List<CommandResult> = if second is some(other) { [first, other] } else { [first] }
+    played = outcomes.count(outcome => outcome.exit_code == 1)
+    refused = outcomes.count(outcome => is_refusal(outcome, "another test is using"))
+    expect played >= 1 and played + refused == outcomes.size
+    expect record.parse(saved()).map(sitting => sitting.stairs.rounds) == List.filled(played, 2)
+  })
+}
+
+test "whatever fails, the record keeps what it had, and each answer that the screen moved on from"
+    with scenarios {
+  set_time_limit(120s)
+  earlier = each("", "# Hedione\n{opening}0.1 A A")
+  with_tool(() => {
+    if not earlier.is_empty() { write_file("r.txt", earlier) }
+    shown = simulate(() => run_command("--record r.txt 5 0.5", input: "a\nb\n")).stdout
+    scenarios.power_loss()
+
+    added = (read_file("r.txt") else "").strip_prefix(earlier) else panic("the record was changed")
+    lines = added.trim_start().lines()
+    if not shown.is_empty() { expect lines[0].ends_with(" 5 0.5") }
+    for (round, pick, next) in [(1, "A", "Round 2"), (2, "B", "Round 3")] {
+      if not shown.contains(next) { break }
+      scented = shown.cut_text("Round {round}: dip ").1 else panic("that round was shown")
+      expect lines[round] == "5 {scented[..1]} {pick}"
+    }
   })
 }

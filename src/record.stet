@@ -29,6 +29,14 @@ pub Damage is Shown {
   }
 }
 
+pub fn sitting_line(date: Date, row: Row) -> Text {
+  "sitting {date} {row.strengths.map(strength => strength.without_exponent()).join(" ")}"
+}
+
+pub fn Round.line(self) -> Text {
+  "{@strength.without_exponent()} {@scented.letter} {@pick.letter}"
+}
+
 const byte_order_mark = "\u{feff}"
 
 // This takes bytes, since the notes needn't be in UTF-8.

@@ -66,3 +66,18 @@ test "whatever follows good lines, none of them is blamed" (tail: List<u8>) {
   contents = concat([start, "0.1 A A\n", each("", "sitting ", "sitting 2027-01-04 ", "0.1 "), tail])
   _ = parse(contents) catch damage { expect 3 <= damage.line_number <= contents.lines().size }
 }
+
+test "any row and round read back just as they were written" (
+  strengths: List<Strength>,
+  scented: Blotter,
+  pick: Blotter,
+) {
+  var distinct = (strengths + [100.0, 0.1 + 0.2, 5e-324]).sorted_by(strength => strength)
+  distinct.dedup()
+  row = Row.of(distinct)
+  date = Date.parse("2027-01-04") else panic("that's a date")
+  round = Round { strength: row.strengths[Staircase.new(row).bottle], scented, pick }
+  [sitting] = parse("{sitting_line(date, row)}\n{round.line()}") else panic("there's one sitting")
+  expect sitting.date == date and sitting.row.strengths == row.strengths
+  expect sitting.stairs == after(if pick == scented { "+" } else { "-" }, row)
+}

@@ -1,0 +1,64 @@
+// Adds a test to its record as it goes.
+import io
+import system
+import zone
+import ./record { Round, Sitting }
+import ./row { Row }
+
+// Other tests are kept out of the record until this is dropped.
+pub type Recorder { log: io.Appender, lacks_line_end: Bool }
+
+pub table Refusal | message: LogLine {
+  in_use          | "another test is using that record"
+}
+
+// Starts a sitting at the end of a record, which is created if need be.
+pub fn begin(path: Path, row: Row) -> Recorder {
+  claim before Recorder.add_line(_, _) {
+    record.parse returned _ and Recorder.add_line never called
+  }
+
+  // This comes first, so that an unknown time zone leaves no new file behind.
+  today = zone.local(system.time_zone()).to_local(Clock.now()).date
+  var (recorder, _) = open(path)
+  recorder.add_line(record.sitting_line(today, row))
+  recorder
+}
+
+// Takes the record before it reads it, so that no other test can add to it in between.
+fn open(path: Path) -> (Recorder, List<Sitting>) {
+  log = io.open_appender(path, wait: 0s) catch io.Error { reason: :busy, .. } {
+    fail Refusal.in_use
+  }
+
+  contents = log.file.read_all()
+  lacks_line_end = not contents.is_empty() and not contents.ends_with("\n")
+  (Recorder { log, lacks_line_end }, record.parse(contents))
+}
+
+pub fn Recorder.save(edit self, round: Round) {
+  claim Recorder.add_line.calls.size <= 1
+  claim if succeeds {
+    last Recorder.add_line(_, line) returned _ and line == round.line()
+  }
+
+  @add_line(round.line())
+}
+
+// If this fails, the appender takes back what it wrote, so that half a line can't damage the
+// record.
+fn Recorder.add_line(edit self, line: Str) {
+  // The line is added on a line of its own, and the whole record is then on the disk.
+  spec start = if old @lacks_line_end { "\n" } else { "" }
+  claim if succeeds {
+    @log.added == old @log.added + "{start}{line}\n".bytes and not @lacks_line_end
+  }
+
+  claim if succeeds {
+    io.Appender.sync returned _ and @log.synced_size == @log.size
+  }
+
+  @log.add(if @lacks_line_end { "\n{line}\n" } else { "{line}\n" })
+  @log.sync()
+  @lacks_line_end = false
+}
