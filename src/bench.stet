@@ -18,9 +18,9 @@ const briefing = """
 
   """
 
-// Plays rounds until the test is over, or the assistant stops it.
+// Plays rounds from where the staircase stands, until the test is over or the assistant stops it.
 pub fn run_test(row: Row, rest_time: Duration, edit stairs: Staircase, edit recorder: Recorder?) {
-  require stairs.tallies.size == row.strengths.size and stairs.rounds == 0
+  require stairs.tallies.size == row.strengths.size
 
   claim stairs.tallies.size == row.strengths.size
   claim never uses show_round except [play_round]
@@ -41,18 +41,24 @@ pub fn run_test(row: Row, rest_time: Duration, edit stairs: Staircase, edit reco
     stairs.is_over() or play_round returned false or rest returned false
   }
 
-  claim play_round.calls.size <= 50
+  claim old stairs.rounds + play_round.calls.size <= 50
 
   // A nose that has given out gets no other round, and isn't kept waiting for one.
   claim before play_round(_, played, _, _) { played.lapses < 3 }
   claim before rest(_, _) {
-    last play_round(_, played, _, _) returned _ and played.lapses < 3
+    if play_round never called {
+      old stairs.lapses < 3
+    } else {
+      last play_round(_, played, _, _) returned _ and played.lapses < 3
+    }
   }
 
-  // No round is played until the nose has had a whole rest for every ten rounds before it.
+  // No round is played until the nose has had a whole rest for every ten rounds before it. A
+  // resumed test has only had the rests that came before its last answer.
+  spec earlier_rests = max(old stairs.rounds - 1, 0) / 10
   claim before rest(time, _) { time == rest_time }
   claim before play_round(_, played, _, _) {
-    rest.calls.size == played.rounds / 10 and rest never returned false
+    earlier_rests + rest.calls.size == played.rounds / 10 and rest never returned false
   }
 
   // With a record, every round is recorded, and nothing is shown after one that couldn't be saved.
@@ -64,8 +70,10 @@ pub fn run_test(row: Row, rest_time: Duration, edit stairs: Staircase, edit reco
   io.write_stdout("{briefing}It takes about 30 rounds, and never more than {max_rounds}.\n")
   while not stairs.is_over() {
     invariant is_as_played(stairs, old stairs)
-    invariant play_round.calls.size == stairs.rounds and play_round never returned false
-    invariant rest.calls.size == max(stairs.rounds - 1, 0) / 10 and rest never returned false
+    invariant old stairs.rounds + play_round.calls.size == stairs.rounds
+      and play_round never returned false
+    invariant earlier_rests + rest.calls.size == max(stairs.rounds - 1, 0) / 10
+      and rest never returned false
 
     if is_rest_due(stairs.rounds) and not rest(rest_time, edit input) { return }
     if not play_round(row, edit stairs, edit input, edit recorder) { return }

@@ -1,4 +1,5 @@
 // sniff [--rest TIME] [--record FILE] [PERCENT...]
+// sniff [--rest TIME] --resume FILE
 // sniff --report FILE
 //
 // Exits with 0 if the threshold was found, 1 if it wasn't, 2 for a wrong command line, a record
@@ -35,15 +36,19 @@ data Options {
   strengths: List<Strength>,  // each bottle's strength (default: 10 3 1 0.3 ... 0.0003)
   rest: Duration = 2m,        // how long to rest after every ten rounds, or 0s for no rests
   record: cli.File?,          // add the test to this record, answer by answer
+  resume: cli.File?,          // go on with the last sitting in this record
   report: cli.File?,          // give the result of each sitting in this record, and combine them
 }
-  where record is none or report is none, "give only one of --record and --report",
+  where [record is not none, resume is not none, report is not none].count(is_given => is_given)
+      <= 1, "give only one of --record, --resume and --report",
+    strengths.is_empty() or resume is none, "--resume takes its bottles from the record",
     strengths.is_empty() or report is none, "--report takes its bottles from the record"
 
 Options is cli.Cli {
   strengths as "PERCENT",
   rest as "--rest TIME",
   record as "--record FILE",
+  resume as "--resume FILE",
   report as "--report FILE"
 }
 
@@ -52,13 +57,15 @@ fn Options.row(self) -> Row {
 }
 
 // Returns whether the threshold was found.
-fn run(row: Row, rest_time: Duration, take recorder: Recorder?) -> Bool {
-  // There's one test, and it starts with no answers.
+fn run(row: Row, rest_time: Duration, start: Staircase, take recorder: Recorder?) -> Bool {
+  require start.tallies.size == row.strengths.size
+
+  // There's one test, and it goes on from the answers that it starts with.
   claim before bench.run_test(played_row, rest, stairs, given) {
     bench.run_test never called
       and identical(played_row, row)
       and rest == rest_time
-      and stairs == Staircase.new(row)
+      and stairs == start
       and (given is none) == (old recorder is none)
   }
 
@@ -73,9 +80,29 @@ fn run(row: Row, rest_time: Duration, take recorder: Recorder?) -> Bool {
   claim if succeeds { last conclude returned was_found and result == was_found }
   claim never uses Stdout except [bench.run_test, conclude]
 
-  var stairs = Staircase.new(row)
+  var stairs = copy start
   bench.run_test(row, rest_time, edit stairs, edit recorder)
   conclude(row, stairs)
+}
+
+// Goes on with a record's last sitting, and returns whether the threshold was found.
+fn resume(path: Path, rest_time: Duration) -> Bool {
+  // The test is recorded, and takes up the row and the staircase that the record's rounds led to.
+  claim before run(row, _, start, recorder) {
+    last record.parse returned sittings
+      and sittings.last() is some(sitting)
+      and identical(row, sitting.row)
+      and start == sitting.stairs
+      and recorder is not none
+  }
+
+  (recorder, number, sitting) = recording.resume(path)
+  announce_resuming(number, sitting.stairs.rounds)
+  run(sitting.row, rest_time, sitting.stairs, recorder)
+}
+
+fn announce_resuming(number: Int, rounds: Int) {
+  io.write_stdout("Resuming sitting {number} after {rounds.with_noun("round", "rounds")}.\n")
 }
 
 // Prints the score sheet and the verdict, and returns whether the threshold was found.
@@ -145,8 +172,9 @@ fn report_on(path: Path) -> Bool {
 // Does what the command line asks, and returns whether a threshold was found.
 fn carry_out(options: Options, row: Row) -> Bool {
   if options.report is some(file) { return report_on(file.path()) }
+  if options.resume is some(file) { return resume(file.path(), options.rest) }
   recorder = if options.record is some(file) { recording.begin(file.path(), row) } else { none }
-  run(row, options.rest, recorder)
+  run(row, options.rest, Staircase.new(row), recorder)
 }
 
 fn main() -> u8 {
@@ -156,7 +184,7 @@ fn main() -> u8 {
   claim run never called or (result == 1) == (run returned false)
   claim run called or report_on called or (last cli.report returned code and result == code)
   claim run.calls.size <= 1
-  claim never uses Stdout except [cli.read, cli.report, run, report_on]
+  claim never uses Stdout except [cli.read, cli.report, announce_resuming, run, report_on]
 
   // A report is only made if it's asked for, and its exit code goes by the combined threshold.
   claim before report_on(_) {
@@ -166,12 +194,20 @@ fn main() -> u8 {
   claim report_on never called or (result == 0) == (report_on returned true)
   claim report_on never called or (result == 1) == (report_on returned false)
 
-  // The test is of the row and the rests on the command line, and is recorded if that asks.
-  claim before run(row, rest_time, recorder) {
+  // The test has the rests on the command line, and is recorded if that asks.
+  claim before run(_, rest_time, _, recorder) {
     last cli.read<Options> returned options
       and rest_time == options.rest
-      and (recorder is none) == (options.record is none)
-      and (options.strengths.is_empty() or is_permutation(row.strengths, options.strengths))
+      and (recorder is none) == (options.record is none and options.resume is none)
+  }
+
+  // Unless it's resumed, it's of the row on the command line, and starts with no answers.
+  claim before run(row, _, start, _) {
+    last cli.read<Options> returned options
+      and if options.resume is none {
+        start == Staircase.new(row)
+          and (options.strengths.is_empty() or is_permutation(row.strengths, options.strengths))
+      }
   }
 
   options = cli.read<Options>("sniff") catch e { return cli.report(e) }

@@ -1,4 +1,5 @@
 // These tests run the real main on a simulated machine.
+import io
 import random
 import sim
 import tasks
@@ -173,6 +174,10 @@ fn expect_like_model(sitting: Sitting, edit rng: random.Rng) {
   rng.shuffle(edit strengths)
   sniff = start_command("--rest 5s {strengths.join(" ")}")
   play(sitting, sniff, edit rng)
+  expect_result(sitting, sniff)
+}
+
+fn expect_result(sitting: Sitting, sniff: HostProcess) {
   expect sniff.wait_for_exit(1s) == if sitting.verdict() is :found(_) { 0 } else { 1 }
 
   shown = sniff.stdout()
@@ -483,7 +488,7 @@ test "a damaged record is refused" with scenarios {
     ("sitting 2027-01-04 1 0.1\n1 A\nsitting 2027-01-05 1 0.1", "line 2"),
   )
 
-  arguments = each("--report r.txt", "--record r.txt 1 0.1 0.01")
+  arguments = each("--report r.txt", "--resume r.txt", "--record r.txt 1 0.1 0.01")
   with_tool(() => {
     expect is_refusal(run_on_record(contents, arguments, "a\n"), line)
   })
@@ -495,6 +500,10 @@ test "a command line that can't be used on a record makes no file, and changes n
     ("--report r.txt 1 0.1", "bottles from the record"),
     ("--report new.txt", "no such file"),
     ("--record new.txt --report r.txt", "only one of"),
+    ("--record new.txt --resume r.txt", "only one of"),
+    ("--resume r.txt --report r.txt", "only one of"),
+    ("--resume r.txt 1 0.1", "bottles from the record"),
+    ("--resume new.txt", "no such file"),
     ("--record new.txt 1", "at least two bottles"),
   )
 
@@ -520,7 +529,8 @@ fn answer_for_record(sniff: HostProcess, is_right: Bool) -> Text {
 
 const opening = "sitting 2027-01-04 1 0.1 0.01\n"
 
-test "a new record has the sitting and its answered rounds after Ctrl-C" with scenarios {
+test "a new record has the sitting and its answered rounds after Ctrl-C, and can be resumed"
+    with scenarios {
   with_tool(() => {
     set_clock("2027-01-04T12:00:00Z")
     sniff = start_command("--record r.txt 0.01 1 0.1")
@@ -529,6 +539,15 @@ test "a new record has the sitting and its answered rounds after Ctrl-C" with sc
     expect screen(sniff).contains("Round 3")
     sniff.signal(:int)
     expect sniff.wait_for_exit(1s) is not none and saved() == opening + rounds
+
+    set_clock("2027-01-05T12:00:00Z")
+    resumed = start_command("--resume r.txt")
+    expect screen(resumed).starts_with("Resuming sitting 1 after 2 rounds.\nKeep this screen")
+    expect screen(resumed).contains("Round 3") and instruction(resumed).1 == 1.0
+    third = answer_for_record(resumed, true)
+    resumed.type_text("q\n")
+    expect resumed.wait_for_exit(1s) == 1 and resumed.stdout().contains("stopped after 3 rounds")
+    expect saved() == opening + rounds + third
   })
 }
 
@@ -596,12 +615,15 @@ test "so does one whose record was saved by an editor, or removed" with scenario
 }
 
 test "a record that's in use can be reported on, but takes no other test" with scenarios {
+  option = each("--record", "--resume")
   with_tool(() => {
-    sniff = start_command("--record r.txt")
+    write_file("r.txt", opening)
+    sniff = start_command("{option} r.txt")
     answer(sniff, 0.0)
     expect screen(sniff).contains("Round 2")
     contents = saved()
     expect is_refusal(run_command("--record ./r.txt", input: "a\n"), "another test is using")
+    expect is_refusal(run_command("--resume r.txt", input: "a\n"), "another test is using")
     expect run_command("--report r.txt").stdout.contains(", 1 round\n") and saved() == contents
 
     sniff.signal(:kill)
@@ -632,19 +654,140 @@ test "two tests that start at once never mix their lines" with scenarios {
 test "whatever fails, the record keeps what it had, and each answer that the screen moved on from"
     with scenarios {
   set_time_limit(120s)
-  earlier = each("", "# Hedione\n{opening}0.1 A A")
+  (earlier, arguments) = each(
+    ("", "--record r.txt 5 0.5"),
+    ("# Hedione\n{opening}0.1 A A", "--record r.txt 5 0.5"),
+    ("sitting 2027-01-04 5 0.5", "--resume r.txt"),
+  )
+
   with_tool(() => {
     if not earlier.is_empty() { write_file("r.txt", earlier) }
-    shown = simulate(() => run_command("--record r.txt 5 0.5", input: "a\nb\n")).stdout
+    shown = simulate(() => run_command(arguments, input: "a\nb\n")).stdout
     scenarios.power_loss()
 
-    added = (read_file("r.txt") else "").strip_prefix(earlier) else panic("the record was changed")
-    lines = added.trim_start().lines()
-    if not shown.is_empty() { expect lines[0].ends_with(" 5 0.5") }
+    contents = read_file("r.txt") else ""
+    expect contents.starts_with(earlier)
+    if shown.is_empty() { return }
+
+    lines = (contents.cut_text(" 5 0.5").1 else panic("the sitting was lost")).lines()
     for (round, pick, next) in [(1, "A", "Round 2"), (2, "B", "Round 3")] {
       if not shown.contains(next) { break }
       scented = shown.cut_text("Round {round}: dip ").1 else panic("that round was shown")
       expect lines[round] == "5 {scented[..1]} {pick}"
     }
+  })
+}
+
+test "a resumed sitting has its briefing, and the rest that's due" with scenarios {
+  contents =
+    recorded("2027-01-04", [1.0, 0.1], "----") + recorded("2027-01-05", tenths, "++-++-++-+")
+  stdout = """
+    Resuming sitting 2 after 10 rounds.
+    Keep this screen and the bottles out of the perfumer's sight.
+    In each round, dip three fresh blotters to the same depth, and hand them over
+    in the order A, B, C. The perfumer has to pick one, even if it's a guess.
+    Don't say whether it was right, and leave half a minute between rounds.
+    Type q to stop early.
+    It takes about 30 rounds, and never more than 50.
+
+    Time to rest for 2 minutes, in fresh air and away from the bottles.
+    Press Enter when the rest is over.{" "}
+    The test was stopped after 10 rounds.
+
+    Bottle  Strength  Right
+         1  1%
+         2  0.1%      7 of 7
+         3  0.01%     0 of 3
+
+    Threshold not found: the test was stopped too soon.
+
+    """
+  with_tool(() => {
+    expect run_on_record(contents, "--resume r.txt", "q\n")
+      == CommandResult { exit_code: 1, stdout }
+  })
+}
+
+test "only a last sitting that isn't over can be resumed" with scenarios {
+  ended = recorded("2027-01-04", Row.standard().strengths, "++++++--------")
+  (contents, message) = each(
+    (ended, "over"),
+    (opening + ended, "over"),
+    ("", "no sitting"),
+    ("# Hedione", "no sitting"),
+  )
+  with_tool(() => {
+    expect is_refusal(run_on_record(contents, "--resume r.txt", "a\n"), message)
+  })
+}
+
+test "a round that was shown but not answered is drawn afresh" with scenarios {
+  with_tool(() => {
+    screens = List.filled_by(40, _ => run_on_record("{opening}0.1 A A", "--resume r.txt").stdout)
+    expect screens[0].starts_with("Resuming sitting 1 after 1 round.\n")
+    for letter in ["A", "B", "C"] {
+      expect screens.any(shown => shown.contains("Round 2: dip {letter} in bottle 2"))
+    }
+  })
+}
+
+test "an answer that a killed test left unsynced is safe once the resumed one moves on"
+    with scenarios {
+  with_tool(() => {
+    write_file("r.txt", opening)
+    main_host().run_function(() => io.open_to_write("r.txt").add("0.1 A A\n"))
+    expect screen(start_command("--resume r.txt")).contains("Round 2")
+    scenarios.power_loss()
+    expect saved() == "{opening}0.1 A A\n"
+  })
+}
+
+fn interrupt(sniff: HostProcess, edit rng: random.Rng) {
+  _ = screen(sniff)
+  match rng.below(5) {
+    0 => sniff.type_text("q\n")
+    1 => sniff.close_input()
+    2 => sniff.signal(:int)
+    3 => sniff.signal(:kill)
+    else => scenarios.power_loss()
+  }
+
+  expect sniff.wait_for_exit(1s) is not none
+}
+
+// Records the model's answers, with an interruption before about one round in four.
+fn play_in_parts(sitting: Sitting, edit rng: random.Rng) -> HostProcess {
+  strengths = List.filled_by(sitting.bottles, bottle => model.strength_text(bottle))
+  var sniff = start_command("--rest 0s --record r.txt {strengths.join(" ")}")
+  for played, round in sitting.rounds {
+    if rng.chance(0.25) {
+      interrupt(sniff, edit rng)
+      sniff = start_command("--rest 0s --resume r.txt")
+    }
+
+    (scented, _) = instruction(sniff)
+    expect sniff.stdout()
+      .contains("Round {played + 1}: dip {scented} in bottle {round.bottle + 1} ")
+    _ = answer_for_record(sniff, round.is_right)
+  }
+
+  if not sitting.is_over() { sniff.type_text("q\n") }
+  sniff
+}
+
+test "a sitting that's resumed or read back gets the result of the model's one go" with scenarios {
+  set_time_limit(120s)
+  with_tool(() => {
+    set_clock("2027-01-04T00:00:00Z")
+    var rng = random.new(2), entries = ""
+    for number in 1..=40 {
+      sitting = model.random_sitting(edit rng)
+      expect_result(sitting, play_in_parts(sitting, edit rng))
+      rounds = sitting.rounds.size.with_noun("round", "rounds")
+      conclusion = report.conclusion(sitting.row(), sitting.verdict())
+      entries.add("Sitting {number}, 2027-01-04, {rounds}\n{conclusion}\n")
+    }
+
+    expect run_command("--report r.txt").stdout.starts_with("{entries}Combined threshold")
   })
 }

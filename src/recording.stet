@@ -10,6 +10,8 @@ pub type Recorder { log: io.Appender, lacks_line_end: Bool }
 
 pub table Refusal | message: LogLine {
   in_use          | "another test is using that record"
+  no_sitting      | "that record has no sitting to resume"
+  over            | "the last sitting in that record is over"
 }
 
 // Starts a sitting at the end of a record, which is created if need be.
@@ -23,6 +25,28 @@ pub fn begin(path: Path, row: Row) -> Recorder {
   var (recorder, _) = open(path)
   recorder.add_line(record.sitting_line(today, row))
   recorder
+}
+
+// Takes up a record's last sitting. Returns it with its number, which counts from 1.
+pub fn resume(path: Path) -> (Recorder, Int, Sitting) {
+  claim never uses io.Appender.add
+  claim if succeeds {
+    (_, number, sitting) = result
+    last record.parse returned sittings
+      and number == sittings.size
+      and sittings.last() is some(latest)
+      and identical(sitting, latest)
+      and not sitting.stairs.is_over()
+  }
+
+  if io.stat(path) is none { fail io.error(path, :missing) }  // Opening it would create it.
+  var (recorder, sittings) = open(path)
+  sitting = sittings.last() else fail Refusal.no_sitting
+  if sitting.stairs.is_over() { fail Refusal.over }
+
+  // A test that was killed while it saved may have left an answer that's not yet on the disk.
+  recorder.log.sync()
+  (recorder, sittings.size, sitting)
 }
 
 // Takes the record before it reads it, so that no other test can add to it in between.
