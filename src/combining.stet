@@ -33,6 +33,8 @@ pub fn combine(outcomes: [Outcome]) -> Combined? {
     found > outcomes.count(outcome => outcome.verdict is :not_found(:guessing))
   }
 
+  proof counts_add_up(outcomes)
+
   findings = outcomes.filter_map(outcome => outcome.finding())
   counted = outcomes.count(outcome => not outcome.is_left_out())
   if findings.size < 2 or 2 * findings.size <= counted { return none }
@@ -47,6 +49,19 @@ pub fn combine(outcomes: [Outcome]) -> Combined? {
     threshold: in_two_digits(mean),
     high: if is_open_above { none } else { in_two_digits(high) },
   }
+}
+
+// No sitting is of two kinds.
+proof fn counts_add_up(outcomes: [Outcome]) {
+  spec counted = outcomes.count(outcome => not outcome.is_left_out())
+  claim counted
+      + outcomes.count(outcome => outcome.verdict is :not_found(:stopped_too_soon | :gave_out))
+    == outcomes.size
+  claim outcomes.count(outcome => outcome.verdict is :found(_))
+      + outcomes.count(outcome => outcome.verdict is :not_found(:guessing))
+    <= counted
+
+  if outcomes.size > 0 { counts_add_up(outcomes[..outcomes.size - 1]) }
 }
 
 fn Outcome.is_left_out(self) -> Bool { @verdict is :not_found(:stopped_too_soon | :gave_out) }

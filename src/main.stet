@@ -179,10 +179,14 @@ fn carry_out(options: Options, row: Row) -> Bool {
 
 fn main() -> u8 {
   // Once a test has begun, the exit code is 0 just if its threshold was found and printed, and 1
-  // just if it was said not to be. Only the command line can keep a test from beginning.
+  // just if it was said not to be. Only the command line, or a record that can't be begun or
+  // resumed, can keep a test from beginning.
   claim run never called or (result == 0) == (run returned true)
   claim run never called or (result == 1) == (run returned false)
-  claim run called or report_on called or (last cli.report returned code and result == code)
+  claim run called
+    or report_on called
+    or (last cli.report returned code and result == code)
+    or ((recording.begin failed or resume failed) and result == 2)
   claim run.calls.size <= 1
   claim never uses Stdout except [cli.read, cli.report, announce_resuming, run, report_on]
 
