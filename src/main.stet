@@ -147,6 +147,11 @@ fn report_on(path: Path) -> Bool {
       and stairs == sitting.stairs
   }
 
+  // What's combined is every sitting's row and verdict, once each.
+  claim before combine(outcomes) {
+    last record.parse returned sittings and are_as_judged(outcomes, sittings)
+  }
+
   claim if succeeds {
     last combine returned combined and result == (combined is not none)
   }
@@ -159,6 +164,8 @@ fn report_on(path: Path) -> Bool {
   sittings = record.parse(io.read(path))
   var outcomes = List<Outcome>()
   for index, sitting in sittings {
+    invariant are_as_judged(outcomes, sittings[..index])
+
     outcome = judge(sitting.row, sitting.stairs)
     io.write_stdout(report.entry(index + 1, sitting, outcome))
     outcomes.push(Outcome { row: sitting.row, verdict: outcome })
@@ -167,6 +174,14 @@ fn report_on(path: Path) -> Bool {
   combined = combine(outcomes)
   io.write_stdout(report.combined_conclusion(combined, sittings.size))
   combined is not none
+}
+
+spec fn are_as_judged(outcomes: [Outcome], sittings: [record.Sitting]) -> Bool {
+  outcomes.size == sittings.size
+    and judge.calls.size == sittings.size
+    and every at, outcome in outcomes {
+      identical(outcome.row, sittings[at].row) and judge.calls[at].result == outcome.verdict
+    }
 }
 
 // Does what the command line asks, and returns whether a threshold was found.
