@@ -3,7 +3,8 @@
 ## Open questions
 - **Should there be a limit on the sittings that are left out of combining?** It's taken that there
   isn't. But a guesser's sittings can be stopped by hand whenever they start to go badly, and then
-  only the lucky ones count. Over many dozens of sittings, that would get around rule 15.
+  only the lucky ones count. About 1 in 275 is lucky, so more than about 40 such sittings in one
+  record would get around rule 15.
 - **Is an end of the combined range compared with the bottles before it's rounded, or after?** It's
   taken to be before, as for one sitting. So 0.00998% is below a weakest bottle of 0.01%.
 
@@ -64,4 +65,6 @@
   thing on its line, and the rest can be in any encoding.
 - `--report` can read a record that a test is using. If something else, such as an editor, saves the
   record during a test, the next answer can't be saved.
+- Part of a line that's left by a power cut is judged like any other line, and is never removed. If
+  it's malformed, the record is refused until it's deleted by hand.
 - `--record` is refused if the machine's time zone is unknown, since the date could be wrong.

@@ -11,6 +11,9 @@ the folder tmp/main.foreign, which has to stay beside it.
     tmp/main                                # ten bottles: 10%, 3%, 1%, 0.3% and so on to 0.0003%
     tmp/main 5 1 0.2 0.04 0.008             # your own bottles, in percent, in any order
     tmp/main --rest 5m                      # longer rests than 2 minutes, or 0s for none
+    tmp/main --record iso-e.txt 1 0.1 0.01  # add the test to a record, answer by answer
+    tmp/main --resume iso-e.txt             # go on with that record's last sitting
+    tmp/main --report iso-e.txt             # each sitting's result, and their combined threshold
 
 A test looks like this:
 
@@ -27,12 +30,38 @@ A test looks like this:
     Threshold: 0.016% (smelled half of the time, not counting lucky guesses)
     Plausible range: from 0.0051% to 0.032% (about 9 chances in 10)
 
-It exits with 0 if the threshold was found, 1 if it wasn't, 2 for a wrong command line or failed
-input or output, and 3 if a normal score from Go failed its check. A crash, as when Go's
-process is killed, exits with 101.
+It exits with 0 if the threshold was found, 1 if it wasn't, 2 for a wrong command line, a record
+that can't be used or failed input or output, and 3 if a normal score from Go failed its check. For
+`--report`, it's the combined threshold that counts. A crash, as when Go's process is killed, exits
+with 101.
 
 Keep a row to about 20 bottles. On a longer one, the test can run out of rounds on its way to a
 threshold that's near an end.
+
+## Keeping a record
+Keep one file for each perfumer and material. A sitting starts with its date and its row, and each
+round has its strength, the scented blotter and the pick. Blank lines, and lines that start with #,
+are for your own notes.
+
+    # Iso E Super in ethanol
+    sitting 2027-01-04 1 0.1 0.01
+    0.1 B B
+    0.1 C A
+
+Each answer is on the disk before anything more is shown, so `--resume` can go on after q, Ctrl-C or
+a power cut. Only one test can use a record at a time, so add your notes between tests.
+
+A record is refused if it has a malformed line, or a round that the test wouldn't have called for.
+The error names the line, and the program never mends it. A power cut in the very moment of saving
+can leave part of a last line. Delete that by hand, and resume.
+
+A report gives each sitting's result, and ends like this:
+
+    Combined threshold: 0.028% (from 2 of 5 sittings)
+    Plausible range: from 0.01% to 0.076% (about 9 chances in 10)
+
+**This range is too hopeful for a sharp nose on a coarse row.** Every sitting then lands at about
+the same place between two bottles, so they agree with each other without being right.
 
 ## How it works
 - **The staircase** starts in the middle of the row. Two right answers in a row go one bottle weaker,
@@ -63,11 +92,16 @@ threshold that's near an end.
   never missed it, says that the weakest bottle was never missed.
 - **Answers beat luck** if the right ones are seven ahead of the misses, or fifteen ahead counting
   only some bottle and all the stronger ones. Under 1 in 100 guessers ever manage either.
+- **Combining** needs at least two thresholds, and from more than half of the sittings, leaving out
+  those that were stopped too soon or where the nose gave out. The combined threshold is at the mean
+  of the base-10 logarithms of the n thresholds, as they were printed. The range reaches 2s/√n to
+  each side, or 0.2 if that's more, where s is their sample standard deviation, or 0.3 if that's
+  more. All the rules above go sitting by sitting.
 
 ## What's proved
 These say what a run does as long as it doesn't crash. That it doesn't is only tested.
-- **The row** has just the bottles on the command line, from the strongest to the weakest. A list of
-  valid strengths is only refused if it has fewer than two, or two alike.
+- **A new test's row** has just the bottles on the command line, from the strongest to the weakest.
+  A list of valid strengths is only refused as a row if it has fewer than two, or two alike.
 - **Each round's scented blotter** is one fresh draw of three from the system's random source, and
   nothing else has a say in it. The round's instruction names that blotter, and the number and the
   strength of the bottle that the answer then counts for. The answer counts once, and is right just
@@ -95,6 +129,19 @@ These say what a run does as long as it doesn't crash. That it doesn't is only t
   with a curve that runs at or above it. The curves' weighing is handed every bottle that was given,
   at that bottle's own strength. The weighing itself, and so how far a perfect score can move the
   estimate, is only tested.
+- **With a record, each answer is added to it and synced** before it counts or the screen moves on,
+  with the strength and the blotter that were shown and the pick that was typed. If that fails,
+  nothing more goes to standard output. The program only writes to a file by adding at its end. How
+  a line is spelled, and that it reads back the same, is only tested.
+- **A round that's read back** is accepted just if the test would have called for it, and then
+  counts once, on the same staircase as at the bench. A resumed test takes up the last sitting that
+  was read, just as its rounds left it, and the 50 rounds and the rests count those too. Reading the
+  file's text into sittings and rounds is only tested.
+- **A report** changes no file. It judges each sitting that was read as a test is judged, and
+  combines those verdicts, once each. There's a combined threshold, and the exit code is 0, just if
+  enough sittings found one by the rule above and the report ran to its end. Those always outnumber
+  the ones that looked like guessing. The combined numbers, and what a report prints, are only
+  tested.
 
 ## What's checked at run time
 Each score from Go has to lie between its neighbors in the program's table, or there's no estimate.
@@ -123,5 +170,14 @@ which runs in a sandbox.
 - That answers which a guesser would match less than once in ten million, at some bottle and all the
   stronger ones, aren't called guessing unless the test failed at the strongest bottle.
 - That a threshold outside the row isn't reported, since that rests on the strengths' logarithms.
+- That a record keeps what it had, and every answer that the screen moved on from, through simulated
+  kills, power cuts and disk failures, and that two tests never use it at once.
+- That sittings which are interrupted and resumed, or read back, get the plain model's result.
+- That the combined range holds the usual threshold at least 85 times in 100, for a simulated nose
+  that varies twofold between days, with 2, 3, 5 or 12 sittings on the standard row. For a sharp
+  nose on a row of tenfold steps, it was under 70 with 12 sittings.
+- That fewer than 1 in 100 simulated guessers get a combined threshold, even by asking after each of
+  20 sittings, and even if those that go badly are stopped so that they're left out. With more than
+  about 40 sittings that are stopped in that way, it would be over 1 in 100 (see NOTES.md).
 - The table's entries, reading the command line, the exit codes 2 and 3, and the rest of what the
   screen says.
