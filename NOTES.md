@@ -1,12 +1,9 @@
 # Notes
 
 ## Open questions
-- **Should there be a limit on the sittings that are left out of combining?** It's taken that there
-  isn't. But a guesser's sittings can be stopped by hand whenever they start to go badly, and then
-  only the lucky ones count. About 1 in 275 is lucky, so more than about 40 such sittings in one
-  record would get around rule 15.
-- **Is an end of the combined range compared with the bottles before it's rounded, or after?** It's
-  taken to be before, as for one sitting. So 0.00998% is below a weakest bottle of 0.01%.
+- **How should a fix go in a record?** The ticket doesn't say, and rule 13 forbids changing the
+  round's line. It's taken that each fix adds a line of its own, such as `fix C`, which replaces the
+  pick of its sitting's last round so far. Earlier versions of the program call that line damage.
 
 ## Rules that must always hold
 1. Nobody can predict the scented blotter from earlier rounds.
@@ -29,13 +26,17 @@
     record is ever changed.
 14. A sitting that's resumed or read back gets the same result as the same answers given in one go.
 15. Fewer than 1 in 100 guessers get a combined threshold.
+16. A test with fixed picks gets the same score sheet and result as if those letters had been typed
+    the first time.
+17. A fix never changes any pick but the last.
 
 ## Other rules
 - A row has at least two bottles and no two alike, each above 0% and at most 100%. They're numbered
   from the strongest, in whatever order they were given.
 - The same blotter may be scented many times in a row, since evening them out would give them away.
-- A pick is A, B or C, in either case. Anything else is asked again and counts for nothing. A pick
-  can't be taken back.
+- A pick is A, B or C, in either case. Anything else but q or a fix is asked again and counts for
+  nothing.
+- A fix never ends a rest, even one whose time is up, unless it ends the test.
 - The end of the input stops the test, as q does. Ctrl-C, or a failure to read the keyboard, ends the
   program with no score sheet or result.
 - The threshold is the strength that's really smelled half of the time. With lucky guesses on top,
@@ -61,6 +62,8 @@
   rest, as long as that command's `--rest` says. `--report` takes no notice of `--rest`.
 - A sitting's line is malformed unless it has a real date and a valid row, strongest first. A round's
   letters have to be capitals. Strengths go by their value, so 0.10 is 0.1.
+- A fix is saved before it's confirmed, like any answer, even if it's to the same letter. Its line is
+  damage unless it's `fix` and one capital letter, in a sitting that has a round and isn't over.
 - Extra spaces, CR LF and a byte order mark don't damage a record. A note's # has to be the first
   thing on its line, and the rest can be in any encoding.
 - `--report` can read a record that a test is using. If something else, such as an editor, saves the
@@ -68,3 +71,7 @@
 - Part of a line that's left by a power cut is judged like any other line, and is never removed. If
   it's malformed, the record is refused until it's deleted by hand.
 - `--record` is refused if the machine's time zone is unknown, since the date could be wrong.
+- There's no limit on the sittings that are left out of combining. So a guesser can get around rule 15
+  with more than about 40 sittings in one record, by stopping each one that starts to go badly.
+- An end of the combined range is compared with the bottles before it's rounded, as for one sitting.
+  So 0.00998% is below a weakest bottle of 0.01%.
