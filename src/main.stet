@@ -24,7 +24,13 @@ claim never uses GoMath except [normal.score]
 // Rounds are only shown and counted by the function that claims to do it fairly, or counted again
 // from a record.
 claim never uses bench.show_round except [bench.play_round]
-claim never uses Staircase.record except [bench.play_round, record.Sitting.replay]
+
+claim never uses Staircase.record except [
+  bench.play_round,
+  record.Sitting.replay,
+  record.Sitting.fix,
+]
+
 claim never uses bench.play_round except [bench.run_test]
 
 // No file is changed, except by adding a line to the end of a record.

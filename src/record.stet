@@ -1,14 +1,22 @@
-// The text of a record: a line that starts each sitting, and one for each round that was answered.
+// The text of a record: a line that starts each sitting, one for each round that was answered, and
+// one for each fix of the last round's pick.
 //
 //     sitting 2027-01-04 1 0.1 0.01
 //     0.1 C A
+//     fix C
 import time { Date }
 import ./blotter { Blotter }
 import ./row { Row, Strength }
 import ./staircase { Staircase }
+import ./trial { Trial }
 
 // A sitting as its rounds have left it.
-pub type Sitting { pub readonly date: Date, pub readonly row: Row, pub readonly stairs: Staircase }
+pub type Sitting {
+  pub readonly date: Date,
+  pub readonly row: Row,
+  pub readonly stairs: Staircase,
+  latest: Trial? = none,  // the round that a fix would be for
+}
   claim @stairs.tallies.size == @row.strengths.size
 
 pub data Round { strength: Strength, scented: Blotter, pick: Blotter }
@@ -19,6 +27,9 @@ pub table Flaw    | message: LogLine {
   before_sittings | "this round comes before any sitting"
   after_end       | "this round comes after its sitting was over"
   wrong_strength  | "the test would have called for another strength"
+  bad_fix         | "a fix needs the new pick, as in fix C"
+  nothing_to_fix  | "this fix doesn't follow a round of its sitting"
+  fix_after_end   | "this fix comes after its sitting was over"
 }
 
 pub data Damage { line_number: Int, flaw: Flaw }
@@ -53,13 +64,19 @@ pub fn parse(contents: [u8]) -> List<Sitting> {
 }
 
 fn add_line(edit sittings: List<Sitting>, line: [u8]) {
-  claim if succeeds { Sitting.replay never failed }
+  claim if succeeds { Sitting.replay never failed and Sitting.fix never failed }
 
   words = line.words().list()
   if words.is_empty() or line.starts_with("#") { return }
 
   if words[0] == "sitting".bytes {
+    // A long record would otherwise hold two staircases for each sitting.
+    if edit sittings.last() is some(previous) { previous.latest = none }
     sittings.push(parse_sitting(words[1..]) else fail Flaw.bad_sitting)
+  } else if words[0] == "fix".bytes {
+    pick = parse_fix(words[1..]) else fail Flaw.bad_fix
+    edit sitting = sittings.last() else fail Flaw.nothing_to_fix
+    sitting.fix(pick)
   } else {
     round = parse_round(words) else fail Flaw.bad_round
     edit sitting = sittings.last() else fail Flaw.before_sittings
@@ -89,7 +106,15 @@ fn Sitting.replay(edit self, round: Round) {
 
   if @stairs.is_over() { fail Flaw.after_end }
   if round.strength != @row.strengths[@stairs.bottle] { fail Flaw.wrong_strength }
-  @stairs.record(@row, round.pick == round.scented)
+  trial = Trial { start: @stairs, scented: round.scented }
+  @stairs = trial.score(@row, round.pick)
+  @latest = trial
+}
+
+fn Sitting.fix(edit self, pick: Blotter) {
+  if @stairs.is_over() { fail Flaw.fix_after_end }
+  trial = @latest else fail Flaw.nothing_to_fix
+  @stairs = trial.score(@row, pick)
 }
 
 fn parse_sitting(words: [[u8]]) -> Sitting? {
@@ -108,6 +133,11 @@ fn parse_round(words: [[u8]]) -> Round? {
     scented: try parse_blotter(scented),
     pick: try parse_blotter(pick),
   }
+}
+
+fn parse_fix(words: [[u8]]) -> Blotter? {
+  [pick] = words else return none
+  parse_blotter(pick)
 }
 
 fn parse_strength(word: [u8]) -> Strength? { Strength.of(try word.to_float()) }

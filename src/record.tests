@@ -62,8 +62,38 @@ test "a round that the test wouldn't have called for is damage, and the first is
   }
 }
 
+test "a fix takes the place of the last pick, and of no other" {
+  (lines, answers) = each(
+    ("0.1 B A\nfix B", "+"),
+    ("0.1 B B\nfix B\n", "+"),
+    ("0.1 B B\n0.1 C C\nfix B\n1 A A\n", "+-+"),
+    ("0.1 B B\n0.1 C C\nfix A\n\n# sorry\n fix  C \r\n0.01 A B\nfix C\n", "++-"),
+  )
+
+  expect parse("{start}{lines}")[0].stairs == after(answers, Row.of([1.0, 0.1, 0.01]))
+}
+
+test "a fix needs one capital letter" {
+  line = each("fix", "fix D", "fix b", "fix A B")
+  expect parse("{start}0.1 B B\n{line}") fails Damage { line_number: 3, flaw: :bad_fix }
+}
+
+test "a fix needs a round in its own sitting" {
+  earlier = each("", start, "{start}0.1 B B\n{start}")
+  line_number = earlier.count("\n") + 1
+  expect parse("{earlier}fix A\n") fails Damage { line_number, flaw: :nothing_to_fix }
+}
+
+test "a pick that ended its sitting stands, even if it came from a fix" {
+  ending = each("\n1 B A", "1 B B\nfix A")
+  contents = "sitting 2027-01-04 1 0.1\n1 A B\n1 C A\n1 C B\n{ending}\n"
+  expect parse(contents)[0].stairs.is_over()
+  expect parse("{contents}fix B\n") fails Damage { line_number: 7, flaw: :fix_after_end }
+}
+
 test "whatever follows good lines, none of them is blamed" (tail: List<u8>) {
-  contents = concat([start, "0.1 A A\n", each("", "sitting ", "sitting 2027-01-04 ", "0.1 "), tail])
+  contents =
+    concat([start, "0.1 A A\n", each("", "sitting ", "sitting 2027-01-04 ", "0.1 ", "fix "), tail])
   _ = parse(contents) catch damage { expect 3 <= damage.line_number <= contents.lines().size }
 }
 
