@@ -6,6 +6,7 @@ import ./recording { Recorder }
 import ./row { Row, percent }
 import ./staircase { Staircase }
 import ./tally { max_rounds }
+import ./trial { Trial }
 
 const rounds_between_rests = 10
 
@@ -15,8 +16,14 @@ const briefing = """
   in the order A, B, C. The perfumer has to pick one, even if it's a guess.
   Don't say whether it was right, and leave half a minute between rounds.
   Type q to stop early.
+  To correct the last pick, type fix and the letter, as in fix C.
 
   """
+
+const no_pick_to_fix = "There's no pick to fix.\n"
+
+// What the assistant can do with a round that's on the screen.
+type Reply = pick(Blotter) | fix(Blotter) | stop
 
 // Plays rounds from where the staircase stands, until the test is over or the assistant stops it.
 pub fn run_test(row: Row, rest_time: Duration, edit stairs: Staircase, edit recorder: Recorder?) {
@@ -26,30 +33,30 @@ pub fn run_test(row: Row, rest_time: Duration, edit stairs: Staircase, edit reco
   claim never uses show_round except [play_round]
 
   // Each round takes up the staircase as the one before left it, and nothing else changes it.
-  claim before play_round(played_row, played, _, _) {
+  claim before play_round(played_row, played, _, _, _) {
     identical(played_row, row) and is_as_played(played, old stairs)
   }
 
   claim if succeeds { is_as_played(stairs, old stairs) }
 
   // The test goes on until it's over or the assistant stops it, and no further.
-  claim before play_round(_, played, _, _) {
-    not played.is_over() and play_round never returned false
+  claim before play_round(stairs: played) {
+    not played.is_over() and play_round never returned :stop
   }
 
   claim if succeeds {
-    stairs.is_over() or play_round returned false or rest returned false
+    stairs.is_over() or play_round returned :stop or rest returned false
   }
 
-  claim old stairs.rounds + play_round.calls.size <= 50
+  claim old stairs.rounds + answered_rounds() <= 50
 
   // A nose that has given out gets no other round, and isn't kept waiting for one.
-  claim before play_round(_, played, _, _) { played.lapses < 3 }
+  claim before play_round(stairs: played) { played.lapses < 3 }
   claim before rest(_, _) {
     if play_round never called {
       old stairs.lapses < 3
     } else {
-      last play_round(_, played, _, _) returned _ and played.lapses < 3
+      last play_round(stairs: played) returned _ and played.lapses < 3
     }
   }
 
@@ -57,39 +64,53 @@ pub fn run_test(row: Row, rest_time: Duration, edit stairs: Staircase, edit reco
   // resumed test has only had the rests that came before its last answer.
   spec earlier_rests = max(old stairs.rounds - 1, 0) / 10
   claim before rest(time, _) { time == rest_time }
-  claim before play_round(_, played, _, _) {
+  claim before play_round(stairs: played) {
     earlier_rests + rest.calls.size == played.rounds / 10 and rest never returned false
   }
 
   // With a record, every round is recorded, and nothing is shown after one that couldn't be saved.
-  claim before play_round(_, _, _, given) { (given is none) == (old recorder is none) }
+  claim before play_round(recorder: given) { (given is none) == (old recorder is none) }
   claim before io.write_stdout(_) { Recorder.save never failed }
   claim if succeeds { Recorder.save never failed }
 
   var input = io.stdin()
+  var latest: Trial? = none  // Only a pick that was typed in this run can be fixed.
+  var rested_after = 0       // A round that's shown again mustn't bring its rest back.
   io.write_stdout("{briefing}It takes about 30 rounds, and never more than {max_rounds}.\n")
   while not stairs.is_over() {
     invariant is_as_played(stairs, old stairs)
-    invariant old stairs.rounds + play_round.calls.size == stairs.rounds
-      and play_round never returned false
+    invariant old stairs.rounds + answered_rounds() == stairs.rounds
+      and play_round never returned :stop
     invariant earlier_rests + rest.calls.size == max(stairs.rounds - 1, 0) / 10
       and rest never returned false
 
-    if is_rest_due(stairs.rounds) and not rest(rest_time, edit input) { return }
-    if not play_round(row, edit stairs, edit input, edit recorder) { return }
+    if is_rest_due(stairs.rounds, rested_after) {
+      if not rest(rest_time, edit input) { return }
+      rested_after = stairs.rounds
+    }
+
+    match play_round(row, edit stairs, edit latest, edit input, edit recorder) {
+      :pick(_) => {}
+      :fix(pick) => fix_pick(row, edit stairs, latest, pick, edit recorder)
+      :stop => return
+    }
   }
+}
+
+spec fn answered_rounds() -> Int {
+  play_round.calls.count(call => call.result is some(:pick(_)))
 }
 
 spec fn is_as_played(stairs: Staircase, start: Staircase) -> Bool {
   if play_round never called {
     stairs == start
   } else {
-    last play_round(_, latest, _, _) returned _ and stairs == latest
+    last play_round(stairs: latest) returned _ and stairs == latest
   }
 }
 
-fn is_rest_due(rounds_played: Int) -> Bool {
-  rounds_played > 0 and rounds_played % rounds_between_rests == 0
+fn is_rest_due(rounds_played: Int, rested_after: Int) -> Bool {
+  rounds_played > rested_after and rounds_played % rounds_between_rests == 0
 }
 
 // Returns false if the assistant stops the test. This waits for Enter and doesn't sleep, so that
@@ -121,13 +142,14 @@ fn in_words(time: Duration) -> Text {
   seconds.with_noun("second", "seconds")
 }
 
-// Returns false if the assistant stops the test instead of entering a pick.
+// Draws and shows a round. If the reply is a pick, the round counts, and becomes the latest.
 fn play_round(
   row: Row,
   edit stairs: Staircase,
+  edit latest: Trial?,
   edit input: io.Reader,
   edit recorder: Recorder?,
-) -> Bool {
+) -> Reply {
   require stairs.tallies.size == row.strengths.size and stairs.rounds < max_rounds
 
   claim stairs.tallies.size == row.strengths.size
@@ -148,21 +170,21 @@ fn play_round(
       and identical(counted_row, row)
       and bottle == counted.bottle
       and last read_pick returned entered
-      and entered is some(pick)
+      and entered is :pick(pick)
       and is_right == (pick == scented)
   }
 
   // The pick is asked for after the round is shown, and a pick that's entered counts once.
-  claim before read_pick(_) { show_round returned _ and read_pick never called }
+  claim before read_pick(_, _) { show_round returned _ and read_pick never called }
   claim if succeeds {
-    Staircase.record.calls.size == (if result { 1 } else { 0 })
+    Staircase.record.calls.size == (if result is :pick(_) { 1 } else { 0 })
       and last read_pick returned entered
-      and result == (entered is not none)
+      and result == entered
   }
 
   // Nothing else changes the staircase, or writes to the screen.
   claim if succeeds {
-    if result {
+    if result is :pick(_) {
       last Staircase.record(counted, _, _) returned _ and stairs == counted
     } else {
       stairs == old stairs
@@ -180,7 +202,7 @@ fn play_round(
       and last read_pick returned entered
       and row.strengths.get(bottle) == round.strength
       and round.scented == scented
-      and entered == round.pick
+      and entered == :pick(round.pick)
   }
 
   claim before io.write_stdout(_) { read_pick never returned _ }
@@ -192,20 +214,37 @@ fn play_round(
     if Staircase.record(is_right: false) called {
       next > smelled or every strength in row.strengths { strength <= next }
     } else {
-      next == smelled or (next < smelled and result and old stairs.streak > 0)
+      next == smelled or (next < smelled and result is :pick(_) and old stairs.streak > 0)
     }
   }
 
   // Evening out the blotters or avoiding repeats would look more random, but would give them away.
   scented = Blotter.all[Random.below(3)]
   show_round(stairs.rounds + 1, row, stairs.bottle, scented)
-  pick = read_pick(edit input) else return false
+  reply = read_pick(edit input, can_fix: latest is not none)
+  :pick(pick) = reply else return reply
   if edit recorder is some(saver) {
     saver.save(Round { strength: row.strengths[stairs.bottle], scented, pick })
   }
 
-  stairs.record(row, pick == scented)
-  true
+  trial = Trial { start: stairs, scented }
+  stairs = trial.score(row, pick)
+  latest = trial
+  reply
+}
+
+// Puts this pick in the place of the latest round's.
+fn fix_pick(
+  row: Row,
+  edit stairs: Staircase,
+  latest: Trial?,
+  pick: Blotter,
+  edit recorder: Recorder?,
+) {
+  trial = latest else return io.write_stdout(no_pick_to_fix)
+  if edit recorder is some(saver) { saver.save_fix(pick) }
+  stairs = trial.score(row, pick)
+  io.write_stdout("Round {stairs.rounds}'s pick is now {pick.letter}.\n")
 }
 
 fn show_round(number: Int, row: Row, bottle: Int, scented: Blotter) {
@@ -229,21 +268,32 @@ fn show_round(number: Int, row: Row, bottle: Int, scented: Blotter) {
   io.write_stdout("and {plain.join(" and ")} in plain solvent.\n")
 }
 
-// Asks until it gets a blotter's letter, so that a stray key never counts as a miss.
-fn read_pick(edit input: io.Reader) -> Blotter? {
-  // The pick is the latest reply, and only a reply that stops the test gives none.
+// Asks until it gets a reply that it can use, so that a stray key never counts as a miss.
+fn read_pick(edit input: io.Reader, can_fix: Bool) -> Reply {
+  // The result is what the latest reply says.
   claim if succeeds {
     last ask returned reply and match result {
-      some(pick) => reply is some(typed) and typed == pick.name
-      none => reply is none
+      :pick(pick) => reply is some(typed) and typed == pick.name
+      :fix(pick) => reply is some(typed) and parse_fix(typed) == pick and can_fix
+      :stop => reply is none
     }
   }
 
   loop {
-    reply = try ask(edit input, "Which did the perfumer pick? ")
-    if Blotter.from_name(reply) is some(pick) { return pick }
-    io.write_stdout("Type A, B or C, or q to stop.\n")
+    reply = ask(edit input, "Which did the perfumer pick? ") else return :stop
+    if Blotter.from_name(reply) is some(pick) { return :pick(pick) }
+    match parse_fix(reply) {
+      some(pick) if can_fix => return :fix(pick)
+      some(_) => io.write_stdout(no_pick_to_fix)
+      none => io.write_stdout("Type A, B or C, or q to stop.\n")
+    }
   }
+}
+
+// Returns the new pick in a reply such as "fix c".
+fn parse_fix(reply: Str) -> Blotter? {
+  ["fix", letter] = reply.words().list() else return none
+  Blotter.from_name(letter)
 }
 
 // Returns the reply in lower case, or none for q or the end of the input.

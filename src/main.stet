@@ -27,6 +27,7 @@ claim never uses bench.show_round except [bench.play_round]
 
 claim never uses Staircase.record except [
   bench.play_round,
+  bench.fix_pick,
   record.Sitting.replay,
   record.Sitting.fix,
 ]

@@ -688,6 +688,7 @@ test "a resumed sitting has its briefing, and the rest that's due" with scenario
     in the order A, B, C. The perfumer has to pick one, even if it's a guess.
     Don't say whether it was right, and leave half a minute between rounds.
     Type q to stop early.
+    To correct the last pick, type fix and the letter, as in fix C.
     It takes about 30 rounds, and never more than 50.
 
     Time to rest for 2 minutes, in fresh air and away from the bottles.
@@ -789,5 +790,139 @@ test "a sitting that's resumed or read back gets the result of the model's one g
     }
 
     expect run_command("--report r.txt").stdout.starts_with("{entries}Combined threshold")
+  })
+}
+
+// Types a line, and returns what the program prints next.
+fn reply_to(sniff: HostProcess, line: Str) -> Text {
+  seen = screen(sniff).size
+  sniff.type_text("{line}\n")
+  screen(sniff)[seen..]
+}
+
+// Answers the round on the screen, and returns its scented letter and a plain one.
+fn answer_with_letters(sniff: HostProcess, is_right: Bool) -> (Text, Text) {
+  (scented, _) = instruction(sniff)
+  plain: Text = if scented == "A" { "B" } else { "A" }
+  sniff.type_text(if is_right { "{scented}\n" } else { "{plain}\n" })
+  (scented, plain)
+}
+
+const pick_prompt = "Which did the perfumer pick? "
+
+// Fixes a round's pick, which has to be confirmed and lead to the next round at this strength.
+fn expect_fix(sniff: HostProcess, round: Int, letter: Str, strength: F64) {
+  shown = reply_to(sniff, "fix {letter}")
+  expect shown.starts_with("Round {round}'s pick is now {letter}.\n\nRound {round + 1}: dip ")
+  expect shown.ends_with(pick_prompt) and instruction(sniff).1 == strength
+}
+
+test "a miss that's fixed counts as right, and the next round is shown again" with scenarios {
+  with_tool(() => {
+    sniff = start_command("1 0.1 0.01")
+    (scented, _) = answer_with_letters(sniff, false)
+    expect instruction(sniff).1 == 1.0
+    expect_fix(sniff, 1, scented, 0.1)
+    answer(sniff, 0.0)
+    expect screen(sniff).contains("Round 3: dip") and instruction(sniff).1 == 0.01
+    expect reply_to(sniff, "q") == """
+
+      The test was stopped after 2 rounds.
+
+      Bottle  Strength  Right
+           1  1%
+           2  0.1%      2 of 2
+           3  0.01%
+
+      Threshold not found: the test was stopped too soon.
+
+      """
+  })
+}
+
+test "a fix can end the test, and then stands" with scenarios {
+  with_tool(() => {
+    sniff = sit_with_answers("1 0.1", "---")
+    (scented, plain) = answer_with_letters(sniff, true)
+    expect screen(sniff).contains("Round 5: dip")
+    expect reply_to(sniff, "  FIX   {plain.lower_ascii()} \nfix {scented}") == """
+      Round 4's pick is now {plain}.
+
+      The test is over after 4 rounds.
+
+      Bottle  Strength  Right
+           1  1%        0 of 4
+           2  0.1%
+
+      Threshold not found: the answers look like guessing. Rest, or try stronger dilutions.
+
+      """
+    expect sniff.wait_for_exit(1s) == 1
+  })
+}
+
+test "a pick can be fixed again and again, and the next round is drawn afresh each time"
+    with scenarios {
+  with_tool(() => {
+    sniff = sit_with_answers("1 0.1 0.01", "+")
+    (scented, plain) = answer_with_letters(sniff, true)
+    expect instruction(sniff).1 == 0.01
+    expect_fix(sniff, 2, plain, 1.0)
+
+    var drawn = Set<Text>()
+    for _ in 0..60 {
+      expect_fix(sniff, 2, scented, 0.01)
+      drawn.add(instruction(sniff).0)
+    }
+
+    expect drawn.size == 3
+  })
+}
+
+test "with no pick typed since the start, a fix leaves the round and the record as they are"
+    with scenarios {
+  arguments = each("", "--record r.txt", "--resume r.txt")
+  with_tool(() => {
+    write_file("r.txt", "{opening}0.1 A B\n")
+    sniff = start_command(arguments)
+    (scented, _) = instruction(sniff)
+    contents = saved()
+    expect reply_to(sniff, "fix a") == "There's no pick to fix.\n{pick_prompt}"
+    expect saved() == contents and reply_to(sniff, "{scented}\nq").contains("1 of 1")
+  })
+}
+
+test "a reply that's only like a fix is asked again" with scenarios {
+  stray = each("fix", "fixb", "fix d", "fix a b", "fix q")
+  with_tool(() => {
+    expect reply_to(sit_with_answers("", "+"), stray)
+      == "Type A, B or C, or q to stop.\n{pick_prompt}"
+  })
+}
+
+test "a fix is added to the record, and still holds after a power cut" with scenarios {
+  with_tool(() => {
+    write_file("r.txt", opening)
+    sniff = start_command("--resume r.txt")
+    (scented, plain) = answer_with_letters(sniff, false)
+    expect_fix(sniff, 1, scented, 0.1)
+    scenarios.power_loss()
+    expect saved() == "{opening}0.1 {scented} {plain}\nfix {scented}\n"
+
+    resumed = start_command("--resume r.txt")
+    expect instruction(resumed).1 == 0.1 and reply_to(resumed, "q").contains("1 of 1")
+  })
+}
+
+test "a fix that can't be saved ends the test, and isn't confirmed" with scenarios {
+  is_full = each(true, false)
+  with_tool(() => {
+    sniff = sit_with_answers("--record r.txt", "+")
+    expect screen(sniff).contains("Round 2")
+    contents = saved()
+    main_host()
+      .edit_disk(disk => if is_full { disk.free_bytes = 3 } else { disk.failing_syncs = 1 })
+    expect reply_to(sniff, "fix a") == "" and saved() == contents
+    expect sniff.wait_for_exit(1s) == 2 and sniff.stderr().contains("r.txt")
   })
 }

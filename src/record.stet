@@ -48,6 +48,8 @@ pub fn Round.line(self) -> Text {
   "{@strength.without_exponent()} {@scented.letter} {@pick.letter}"
 }
 
+pub fn fix_line(pick: Blotter) -> Text { "fix {pick.letter}" }
+
 const byte_order_mark = "\u{feff}"
 
 // This takes bytes, since the notes needn't be in UTF-8.

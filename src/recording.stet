@@ -4,6 +4,7 @@ import system
 import zone
 import ./record { Round, Sitting }
 import ./row { Row }
+import ./blotter { Blotter }
 
 // Other tests are kept out of the record until this is dropped.
 pub type Recorder { log: io.Appender, lacks_line_end: Bool }
@@ -68,6 +69,9 @@ pub fn Recorder.save(edit self, round: Round) {
 
   @add_line(round.line())
 }
+
+// The round's own line stays as it is, since nothing that's in a record may be changed.
+pub fn Recorder.save_fix(edit self, pick: Blotter) { @add_line(record.fix_line(pick)) }
 
 // If this fails, the appender takes back what it wrote, so that half a line can't damage the
 // record.
