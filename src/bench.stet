@@ -52,7 +52,7 @@ pub fn run_test(row: Row, rest_time: Duration, edit stairs: Staircase, edit reco
 
   // A nose that has given out gets no other round, and isn't kept waiting for one.
   claim before play_round(stairs: played) { played.lapses < 3 }
-  claim before rest(_, _) {
+  claim before rest {
     if play_round never called {
       old stairs.lapses < 3
     } else {
@@ -63,7 +63,7 @@ pub fn run_test(row: Row, rest_time: Duration, edit stairs: Staircase, edit reco
   // No round is played until the nose has had a whole rest for every ten rounds before it. A
   // resumed test has only had the rests that came before its last answer.
   spec earlier_rests = max(old stairs.rounds - 1, 0) / 10
-  claim before rest(time, _) { time == rest_time }
+  claim before rest(time: time) { time == rest_time }
   claim before play_round(stairs: played) {
     earlier_rests + rest.calls.size == played.rounds / 10 and rest never returned false
   }
@@ -85,7 +85,7 @@ pub fn run_test(row: Row, rest_time: Duration, edit stairs: Staircase, edit reco
       and rest never returned false
 
     if is_rest_due(stairs.rounds, rested_after) {
-      if not rest(rest_time, edit input) { return }
+      if not rest(rest_time, row, edit stairs, latest, edit input, edit recorder) { return }
       rested_after = stairs.rounds
     }
 
@@ -113,23 +113,36 @@ fn is_rest_due(rounds_played: Int, rested_after: Int) -> Bool {
   rounds_played > rested_after and rounds_played % rounds_between_rests == 0
 }
 
-// Returns false if the assistant stops the test. This waits for Enter and doesn't sleep, so that
-// keys that are pressed during the rest can't be taken for the next round's pick.
-fn rest(time: Duration, edit input: io.Reader) -> Bool {
+// Returns false if the assistant stops the test, or a fix ends it. This waits for Enter and doesn't
+// sleep, so that keys that are pressed during the rest can't be taken for the next round's pick.
+fn rest(
+  time: Duration,
+  row: Row,
+  edit stairs: Staircase,
+  latest: Trial?,
+  edit input: io.Reader,
+  edit recorder: Recorder?,
+) -> Bool {
   // A rest only ends once the clock has moved on by all of its time.
   claim if succeeds and result and time > 0s {
     last Clock.monotonic returned now
       and any Clock.monotonic() returned start { now - start >= time }
   }
 
-  claim if succeeds and not result { last ask returned none }
+  claim if succeeds and not result { stairs.is_over() or last ask returned none }
 
   if time == 0s { return true }
 
   started = Clock.monotonic()
   io.write_stdout("\nTime to rest for {in_words(time)}, in fresh air and away from the bottles.\n")
   loop {
-    if ask(edit input, "Press Enter when the rest is over. ") is none { return false }
+    reply = ask(edit input, "Press Enter when the rest is over. ") else return false
+    if parse_fix(reply) is some(pick) {
+      fix_pick(row, edit stairs, latest, pick, edit recorder)
+      if stairs.is_over() { return false }
+      continue
+    }
+
     left = time - (Clock.monotonic() - started)
     if left <= 0s { return true }
     io.write_stdout("Not yet: {in_words(left)} to go.\n")

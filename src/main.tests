@@ -678,18 +678,22 @@ test "whatever fails, the record keeps what it had, and each answer that the scr
   })
 }
 
+const whole_briefing = """
+  Keep this screen and the bottles out of the perfumer's sight.
+  In each round, dip three fresh blotters to the same depth, and hand them over
+  in the order A, B, C. The perfumer has to pick one, even if it's a guess.
+  Don't say whether it was right, and leave half a minute between rounds.
+  Type q to stop early.
+  To correct the last pick, type fix and the letter, as in fix C.
+  It takes about 30 rounds, and never more than 50.
+  """
+
 test "a resumed sitting has its briefing, and the rest that's due" with scenarios {
   contents =
     recorded("2027-01-04", [1.0, 0.1], "----") + recorded("2027-01-05", tenths, "++-++-++-+")
   stdout = """
     Resuming sitting 2 after 10 rounds.
-    Keep this screen and the bottles out of the perfumer's sight.
-    In each round, dip three fresh blotters to the same depth, and hand them over
-    in the order A, B, C. The perfumer has to pick one, even if it's a guess.
-    Don't say whether it was right, and leave half a minute between rounds.
-    Type q to stop early.
-    To correct the last pick, type fix and the letter, as in fix C.
-    It takes about 30 rounds, and never more than 50.
+    {whole_briefing}
 
     Time to rest for 2 minutes, in fresh air and away from the bottles.
     Press Enter when the rest is over.{" "}
@@ -924,5 +928,104 @@ test "a fix that can't be saved ends the test, and isn't confirmed" with scenari
       .edit_disk(disk => if is_full { disk.free_bytes = 3 } else { disk.failing_syncs = 1 })
     expect reply_to(sniff, "fix a") == "" and saved() == contents
     expect sniff.wait_for_exit(1s) == 2 and sniff.stderr().contains("r.txt")
+  })
+}
+
+const rest_prompt = "Press Enter when the rest is over. "
+
+// Gives nine such answers and then a right one. Returns the tenth round's letters too.
+fn sit_ten_rounds(arguments: Str, answers: Str) -> (HostProcess, Text, Text) {
+  sniff = start_command(arguments)
+  for sign in answers.bytes { _ = answer_with_letters(sniff, sign == '+') }
+  (scented, plain) = answer_with_letters(sniff, true)
+  expect screen(sniff).ends_with(rest_prompt)
+  (sniff, scented, plain)
+}
+
+test "a fix doesn't shorten a rest, start it again or bring it back" with scenarios {
+  with_tool(() => {
+    (sniff, scented, plain) = sit_ten_rounds("1 0.1 0.01", "++-++-++-")
+    _ = tasks.sleep(90s)
+    expect reply_to(sniff, "fix {plain}") == "Round 10's pick is now {plain}.\n{rest_prompt}"
+    expect reply_to(sniff, "") == "Not yet: 30 seconds to go.\n{rest_prompt}"
+
+    // It still takes Enter to end the rest once its time is up.
+    _ = tasks.sleep(30s)
+    expect reply_to(sniff, "fix {plain}") == "Round 10's pick is now {plain}.\n{rest_prompt}"
+    expect reply_to(sniff, "").starts_with("\nRound 11: dip") and instruction(sniff).1 == 1.0
+    expect_fix(sniff, 10, scented, 0.1)
+  })
+}
+
+test "a fix that ends the test doesn't wait for the rest" with scenarios {
+  with_tool(() => {
+    (sniff, _, plain) = sit_ten_rounds("1 0.1", "+-+-+----")
+    expect reply_to(sniff, "fix {plain}")
+      .starts_with("Round 10's pick is now {plain}.\n\nThe test is over after 10 rounds.\n")
+    expect sniff.wait_for_exit(1s) == 1 and sniff.stdout().contains("3 of 10")
+  })
+}
+
+test "the rest that begins a resumed sitting has no pick to fix" with scenarios {
+  (input, response, times) = each(
+    ("fix b\nq\n", "There's no pick to fix.", 1),
+    ("  FIX   C \nFix a\n", "There's no pick to fix.", 2),
+    ("fix\nfixb\nfix d\nfix a b\nq\n", "Not yet: 2 minutes to go.", 4),
+  )
+
+  responses = "{response}\n{rest_prompt}".repeat(times)
+  stdout = """
+    Resuming sitting 1 after 10 rounds.
+    {whole_briefing}
+
+    Time to rest for 2 minutes, in fresh air and away from the bottles.
+    {rest_prompt}{responses}
+    The test was stopped after 10 rounds.
+
+    Bottle  Strength  Right
+         1  1%
+         2  0.1%      6 of 6
+         3  0.01%     1 of 4
+
+    Threshold not found: the test was stopped too soon.
+
+    """
+  with_tool(() => {
+    expect run_on_record(recorded("2027-01-05", tenths, "++-++-+++-"), "--resume r.txt", input)
+      == CommandResult { exit_code: 1, stdout }
+  })
+}
+
+test "a fix with no pick to fix leaves the rest's time, and the threshold" with scenarios {
+  contents = recorded("2027-01-05", Row.standard().strengths, "++++++-++++-++-+++-+")
+  stdout = """
+    Resuming sitting 1 after 20 rounds.
+    {whole_briefing}
+
+    Time to rest for 5 minutes, in fresh air and away from the bottles.
+    {rest_prompt}There's no pick to fix.
+    {rest_prompt}Not yet: 5 minutes to go.
+    {rest_prompt}
+    The test was stopped after 20 rounds.
+
+    Bottle  Strength  Right
+         1  10%
+         2  3%
+         3  1%
+         4  0.3%
+         5  0.1%      2 of 2
+         6  0.03%     2 of 2
+         7  0.01%     4 of 4
+         8  0.003%    7 of 8
+         9  0.001%    1 of 4
+        10  0.0003%
+
+    Threshold: 0.0016% (smelled half of the time, not counting lucky guesses)
+    Plausible range: from 0.00044% to 0.0043% (about 9 chances in 10)
+
+    """
+  with_tool(() => {
+    expect run_on_record(contents, "--rest 5m --resume r.txt", "fix a\n\nq\n")
+      == CommandResult { exit_code: 0, stdout }
   })
 }
