@@ -662,7 +662,7 @@ test "whatever fails, the record keeps what it had, and each answer that the scr
 
   with_tool(() => {
     if not earlier.is_empty() { write_file("r.txt", earlier) }
-    shown = simulate(() => run_command(arguments, input: "a\nb\n")).stdout
+    shown = simulate(() => run_command(arguments, input: "a\nb\nfix c\n")).stdout
     scenarios.power_loss()
 
     contents = read_file("r.txt") else ""
@@ -675,6 +675,8 @@ test "whatever fails, the record keeps what it had, and each answer that the scr
       scented = shown.cut_text("Round {round}: dip ").1 else panic("that round was shown")
       expect lines[round] == "5 {scented[..1]} {pick}"
     }
+
+    if shown.contains("pick is now") { expect lines[3] == "fix C" }
   })
 }
 
@@ -1027,5 +1029,74 @@ test "a fix with no pick to fix leaves the rest's time, and the threshold" with 
   with_tool(() => {
     expect run_on_record(contents, "--rest 5m --resume r.txt", "fix a\n\nq\n")
       == CommandResult { exit_code: 0, stdout }
+  })
+}
+
+fn letter_for(scented: Str, is_right: Bool, edit rng: random.Rng) -> Text {
+  if is_right { return scented }
+  ["A", "B", "C"].filter(letter => letter != scented)[rng.below(2)]
+}
+
+fn finish_any_rest(sniff: HostProcess) {
+  if not screen(sniff).ends_with(rest_prompt) { return }
+  _ = tasks.sleep(5s)
+  sniff.type_text("\n")
+}
+
+// Gets to each of the answers that were meant by way of random slips and fixes, during rests and
+// after them. Returns the model of what was typed, which is shorter if a slip ended the test.
+fn play_with_slips(meant: Sitting, sniff: HostProcess, edit rng: random.Rng) -> Sitting {
+  var sitting = Sitting { bottles: meant.bottles }
+  for played, round in meant.rounds {
+    finish_any_rest(sniff)
+    (scented, _) = instruction(sniff)
+    expect sniff.stdout()
+      .lines()
+      .last_items(2)[0]
+      .starts_with("Round {played + 1}: dip {scented} in bottle {sitting.next_bottle() + 1} ")
+
+    sitting.rounds.push(round)
+    answers = List.filled_by(rng.below(3), _ => rng.chance(0.5)) + [round.is_right]
+    for attempt, is_right in answers {
+      if attempt > 0 and rng.chance(0.3) { finish_any_rest(sniff) }
+      letter = letter_for(scented, is_right, edit rng)
+      sniff.type_text(if attempt == 0 { "{letter}\n" } else { "fix {letter}\n" })
+      sitting.fix(is_right)
+
+      // A rest has already begun if it takes a fix to end the test.
+      ends_at_once = attempt == 0 and sitting.is_over()
+      rests = (if ends_at_once { played } else { played + 1 }) / 10
+      expect screen(sniff).count("Time to rest") == rests
+      if sitting.is_over() { return sitting }
+    }
+  }
+
+  sniff.type_text("q\n")
+  sitting
+}
+
+test "a test with fixed picks gets the model's rounds, rests and result, and reads back the same"
+    with scenarios {
+  set_time_limit(120s)
+  with_tool(() => {
+    var rng = random.new(2), verdicts = Set<Text>()
+    for number in 0..60 {
+      meant = model.random_sitting(edit rng)
+      strengths = List.filled_by(meant.bottles, bottle => model.strength_text(bottle))
+      sniff = start_command("--rest 5s --record {number}.txt {strengths.join(" ")}")
+      sitting = play_with_slips(meant, sniff, edit rng)
+      expect_result(sitting, sniff)
+
+      outcome = sitting.verdict()
+      rounds = sitting.rounds.size.with_noun("round", "rounds")
+      expect run_command("--report {number}.txt").stdout
+        .contains(", {rounds}\n{report.conclusion(sitting.row(), outcome)}")
+      verdicts.add(if outcome is :not_found(reason) { reason.name } else { "found" })
+    }
+
+    // Each way for a test to end has to have come up.
+    expect ["found", "gave_out", "guessing", "never_missed", "stopped_too_soon"].all(
+      name => verdicts.has(name)
+    )
   })
 }

@@ -19,6 +19,9 @@ pub fn Sitting.row(self) -> Row {
   Row.of(List.filled_by(@bottles, at => Strength(strength_text(at).to_float() else 0.0)))
 }
 
+// The new answer takes the last one's place.
+pub fn Sitting.fix(edit self, is_right: Bool) { @rounds[@rounds.size - 1].is_right = is_right }
+
 // Returns how many right answers have just been given at this bottle, with nothing between them.
 fn Sitting.streak_at(self, bottle: Int) -> Int {
   before = @rounds.find_last_where(round => round != Round { bottle, is_right: true }) else -1
