@@ -11,12 +11,7 @@ import ./staircase { Staircase }
 import ./trial { Trial }
 
 // A sitting as its rounds have left it.
-pub type Sitting {
-  pub readonly date: Date,
-  pub readonly row: Row,
-  pub readonly stairs: Staircase,
-  latest: Trial? = none,  // the round that a fix would be for
-}
+pub type Sitting { pub readonly date: Date, pub readonly row: Row, pub readonly stairs: Staircase }
   claim @stairs.tallies.size == @row.strengths.size
 
 pub data Round { strength: Strength, scented: Blotter, pick: Blotter }
@@ -58,30 +53,33 @@ pub fn parse(contents: [u8]) -> List<Sitting> {
   claim if succeeds { add_line never failed }
 
   var sittings = List<Sitting>()
+  var latest: Trial? = none  // the round that a fix would be for
   for index, line in (contents.strip_prefix(byte_order_mark) else contents).lines() {
-    add_line(edit sittings, line) catch flaw { fail Damage { line_number: index + 1, flaw } }
+    add_line(edit sittings, edit latest, line) catch flaw {
+      fail Damage { line_number: index + 1, flaw }
+    }
   }
 
   sittings
 }
 
-fn add_line(edit sittings: List<Sitting>, line: [u8]) {
+fn add_line(edit sittings: List<Sitting>, edit latest: Trial?, line: [u8]) {
   claim if succeeds { Sitting.replay never failed and Sitting.fix never failed }
 
   words = line.words().list()
   if words.is_empty() or line.starts_with("#") { return }
 
   if words[0] == "sitting".bytes {
-    // A long record would otherwise hold two staircases for each sitting.
-    if edit sittings.last() is some(previous) { previous.latest = none }
     sittings.push(parse_sitting(words[1..]) else fail Flaw.bad_sitting)
+    latest = none
   } else if words[0] == "fix".bytes {
     pick = parse_fix(words[1..]) else fail Flaw.bad_fix
     edit sitting = sittings.last() else fail Flaw.nothing_to_fix
-    sitting.fix(pick)
+    sitting.fix(latest else fail Flaw.nothing_to_fix, pick)
   } else {
     round = parse_round(words) else fail Flaw.bad_round
     edit sitting = sittings.last() else fail Flaw.before_sittings
+    latest = Trial { start: sitting.stairs, scented: round.scented }
     sitting.replay(round)
   }
 }
@@ -108,14 +106,11 @@ fn Sitting.replay(edit self, round: Round) {
 
   if @stairs.is_over() { fail Flaw.after_end }
   if round.strength != @row.strengths[@stairs.bottle] { fail Flaw.wrong_strength }
-  trial = Trial { start: @stairs, scented: round.scented }
-  @stairs = trial.score(@row, round.pick)
-  @latest = trial
+  @stairs.record(@row, round.pick == round.scented)
 }
 
-fn Sitting.fix(edit self, pick: Blotter) {
+fn Sitting.fix(edit self, trial: Trial, pick: Blotter) {
   if @stairs.is_over() { fail Flaw.fix_after_end }
-  trial = @latest else fail Flaw.nothing_to_fix
   @stairs = trial.score(@row, pick)
 }
 
