@@ -32,12 +32,27 @@ pub fn run_test(row: Row, rest_time: Duration, edit stairs: Staircase, edit reco
   claim stairs.tallies.size == row.strengths.size
   claim never uses show_round except [play_round]
 
-  // Each round takes up the staircase as the one before left it, and nothing else changes it.
+  // Each round takes up the staircase as the last pick or fix left it, and nothing else changes it.
   claim before play_round(played_row, played, _, _, _) {
     identical(played_row, row) and is_as_played(played, old stairs)
   }
 
   claim if succeeds { is_as_played(stairs, old stairs) }
+
+  // A fix is for the last round that was answered in this run, if there is one, with the letter
+  // that was just typed. A pick that ended the test stands.
+  claim before fix_pick(fixed_row, played, trial, pick, _) {
+    identical(fixed_row, row)
+      and is_as_played(played, old stairs)
+      and not played.is_over()
+      and is_last_answered(trial)
+      and was_fix_typed(pick)
+  }
+
+  // No fix is passed over.
+  claim if succeeds {
+    after play_round returned :fix(pick) { fix_pick(pick: pick) returned _ }
+  }
 
   // The test goes on until it's over or the assistant stops it, and no further.
   claim before play_round(stairs: played) {
@@ -52,13 +67,7 @@ pub fn run_test(row: Row, rest_time: Duration, edit stairs: Staircase, edit reco
 
   // A nose that has given out gets no other round, and isn't kept waiting for one.
   claim before play_round(stairs: played) { played.lapses < 3 }
-  claim before rest {
-    if play_round never called {
-      old stairs.lapses < 3
-    } else {
-      last play_round(stairs: played) returned _ and played.lapses < 3
-    }
-  }
+  claim before rest(stairs: played) { is_as_played(played, old stairs) and played.lapses < 3 }
 
   // No round is played until the nose has had a whole rest for every ten rounds before it. A
   // resumed test has only had the rests that came before its last answer.
@@ -68,20 +77,29 @@ pub fn run_test(row: Row, rest_time: Duration, edit stairs: Staircase, edit reco
     earlier_rests + rest.calls.size == played.rounds / 10 and rest never returned false
   }
 
-  // With a record, every round is recorded, and nothing is shown after one that couldn't be saved.
+  // With a record, every round and fix is recorded, and nothing is shown after one that couldn't be
+  // saved.
   claim before play_round(recorder: given) { (given is none) == (old recorder is none) }
-  claim before io.write_stdout(_) { Recorder.save never failed }
-  claim if succeeds { Recorder.save never failed }
+  claim before fix_pick(recorder: given) { (given is none) == (old recorder is none) }
+  claim before io.write_stdout(_) {
+    Recorder.save never failed and Recorder.save_fix never failed
+  }
+
+  claim if succeeds {
+    Recorder.save never failed and Recorder.save_fix never failed
+  }
 
   var input = io.stdin()
   var latest: Trial? = none  // Only a pick that was typed in this run can be fixed.
   var rested_after = 0       // A round that's shown again mustn't bring its rest back.
   io.write_stdout("{briefing}It takes about 30 rounds, and never more than {max_rounds}.\n")
   while not stairs.is_over() {
-    invariant is_as_played(stairs, old stairs)
+    invariant is_as_played(stairs, old stairs) and is_last_answered(latest)
+    invariant if latest is some(trial) { stairs.rounds == trial.start.rounds + 1 }
     invariant old stairs.rounds + answered_rounds() == stairs.rounds
       and play_round never returned :stop
-    invariant earlier_rests + rest.calls.size == max(stairs.rounds - 1, 0) / 10
+    invariant 0 <= rested_after <= stairs.rounds
+      and earlier_rests + rest.calls.size == max(stairs.rounds - 1, rested_after) / 10
       and rest never returned false
 
     if is_rest_due(stairs.rounds, rested_after) {
@@ -102,11 +120,23 @@ spec fn answered_rounds() -> Int {
 }
 
 spec fn is_as_played(stairs: Staircase, start: Staircase) -> Bool {
-  if play_round never called {
+  if Trial.score never called {
     stairs == start
   } else {
-    last play_round(stairs: latest) returned _ and stairs == latest
+    last Trial.score returned latest and stairs == latest
   }
+}
+
+spec fn is_last_answered(trial: Trial?) -> Bool {
+  if Trial.score never called {
+    trial is none
+  } else {
+    last Trial.score(latest, _, _) returned _ and trial == latest
+  }
+}
+
+spec fn was_fix_typed(pick: Blotter) -> Bool {
+  last ask returned reply and reply is some(typed) and parse_fix(typed) == pick
 }
 
 fn is_rest_due(rounds_played: Int, rested_after: Int) -> Bool {
@@ -123,6 +153,8 @@ fn rest(
   edit input: io.Reader,
   edit recorder: Recorder?,
 ) -> Bool {
+  require stairs.tallies.size == row.strengths.size and not stairs.is_over()
+
   // A rest only ends once the clock has moved on by all of its time.
   claim if succeeds and result and time > 0s {
     last Clock.monotonic returned now
@@ -131,11 +163,26 @@ fn rest(
 
   claim if succeeds and not result { stairs.is_over() or last ask returned none }
 
+  // Only a fix of the latest round changes the staircase. One that ends the test ends the rest.
+  claim stairs.tallies.size == row.strengths.size and (recorder is none) == (old recorder is none)
+  claim if succeeds {
+    is_as_fixed(stairs, old stairs, latest) and Recorder.save_fix never failed
+  }
+
+  claim if succeeds and result { not stairs.is_over() }
+
+  // No fix is passed over.
+  claim if succeeds {
+    after parse_fix returned some(pick) { fix_pick(pick: pick) returned _ }
+  }
+
   if time == 0s { return true }
 
   started = Clock.monotonic()
   io.write_stdout("\nTime to rest for {in_words(time)}, in fresh air and away from the bottles.\n")
   loop {
+    invariant is_as_fixed(stairs, old stairs, latest) and not stairs.is_over()
+
     reply = ask(edit input, "Press Enter when the rest is over. ") else return false
     if parse_fix(reply) is some(pick) {
       fix_pick(row, edit stairs, latest, pick, edit recorder)
@@ -147,6 +194,14 @@ fn rest(
     if left <= 0s { return true }
     io.write_stdout("Not yet: {in_words(left)} to go.\n")
   }
+}
+
+spec fn is_as_fixed(stairs: Staircase, start: Staircase, latest: Trial?) -> Bool {
+  is_as_played(stairs, start)
+    and (Trial.score never called
+      or (is_last_answered(latest)
+        and latest is some(trial)
+        and stairs.rounds == trial.start.rounds + 1))
 }
 
 fn in_words(time: Duration) -> Text {
@@ -206,6 +261,19 @@ fn play_round(
 
   claim never uses Stdout except [show_round, read_pick]
 
+  // A round only becomes the one to fix once it's answered, and is kept just as it was shown.
+  claim if succeeds {
+    if result is :pick(_) {
+      last show_round(_, _, _, scented) returned _
+        and last Trial.score(answered, _, _) returned scored
+        and answered == Trial { start: old stairs, scented }
+        and latest == answered
+        and stairs == scored
+    } else {
+      latest == old latest and Trial.score never called
+    }
+  }
+
   // With a record, an answer only counts once it's saved, just as it was shown and entered. Nothing
   // is shown in between.
   claim (recorder is none) == (old recorder is none) and Recorder.save.calls.size <= 1
@@ -254,6 +322,24 @@ fn fix_pick(
   pick: Blotter,
   edit recorder: Recorder?,
 ) {
+  // With no pick to fix, nothing changes.
+  claim if latest is none {
+    stairs == old stairs and Trial.score never called and Recorder.save_fix never called
+  }
+
+  // Otherwise the staircase is what this pick would have led to, whatever was typed before.
+  claim if succeeds and latest is some(trial) {
+    last Trial.score(trial, row, pick) returned scored and stairs == scored
+  }
+
+  // With a record, the fix is saved once, before it counts or anything is shown.
+  claim (recorder is none) == (old recorder is none) and Recorder.save_fix.calls.size <= 1
+  claim before Trial.score {
+    old recorder is none or Recorder.save_fix(_, pick) returned _
+  }
+
+  claim before io.write_stdout(_) { latest is none or Trial.score returned _ }
+
   trial = latest else return io.write_stdout(no_pick_to_fix)
   if edit recorder is some(saver) { saver.save_fix(pick) }
   stairs = trial.score(row, pick)

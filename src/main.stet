@@ -22,7 +22,7 @@ import ./verdict { judge }
 claim never uses GoMath except [normal.score]
 
 // Rounds are only shown and counted by the function that claims to do it fairly, or counted again
-// from a record.
+// for a fix or from a record.
 claim never uses bench.show_round except [bench.play_round]
 
 claim never uses Staircase.record except [
@@ -33,6 +33,7 @@ claim never uses Staircase.record except [
 ]
 
 claim never uses bench.play_round except [bench.run_test]
+claim never uses bench.fix_pick except [bench.run_test]
 
 // No file is changed, except by adding a line to the end of a record.
 claim never uses files except [files.read, io.open_appender, io.Appender.add, io.Appender.sync]

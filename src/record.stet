@@ -110,6 +110,14 @@ fn Sitting.replay(edit self, round: Round) {
 }
 
 fn Sitting.fix(edit self, trial: Trial, pick: Blotter) {
+  // A fix is accepted just if the sitting isn't over, and then counts as it did at the bench.
+  claim succeeds == (not (old @stairs).is_over())
+  claim if succeeds {
+    last Trial.score(trial, old @row, pick) returned scored and @stairs == scored
+  }
+
+  claim identical(@row, old @row) and @date == old @date
+
   if @stairs.is_over() { fail Flaw.fix_after_end }
   @stairs = trial.score(@row, pick)
 }

@@ -71,7 +71,14 @@ pub fn Recorder.save(edit self, round: Round) {
 }
 
 // The round's own line stays as it is, since nothing that's in a record may be changed.
-pub fn Recorder.save_fix(edit self, pick: Blotter) { @add_line(record.fix_line(pick)) }
+pub fn Recorder.save_fix(edit self, pick: Blotter) {
+  claim Recorder.add_line.calls.size <= 1
+  claim if succeeds {
+    last Recorder.add_line(_, line) returned _ and line == record.fix_line(pick)
+  }
+
+  @add_line(record.fix_line(pick))
+}
 
 // If this fails, the appender takes back what it wrote, so that half a line can't damage the
 // record.
