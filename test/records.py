@@ -58,6 +58,25 @@ def resumes_after(stop):
     assert lines == rounds and lines[2].startswith("1 "), lines
 
 
+def keeps_any_number_of_fixes():
+    record = Path("fixes.txt")
+    with start("--record", record, "1", "0.1", "0.01") as sniff:
+        lines = [answer(sniff, False)]
+        _, scented, plain = lines[0].split()
+        assert next_round(sniff)[1] == "1"
+        for pick, strength in [(plain, "1"), (scented, "0.1")] * 100:
+            lines.append(f"fix {pick}")
+            print(lines[-1], file=sniff.stdin)
+            assert next_round(sniff)[1] == strength
+        sniff.kill()
+
+    assert record.read_text().splitlines()[1:] == lines
+    assert "0.1%      1 of 1" in run("--resume", record).stdout
+
+    record.write_text(record.read_text() + f"fix {plain}\n" * 1_000_000)
+    assert "0.1%      0 of 1" in run("--resume", record).stdout
+
+
 def copes_with_years_of_sittings():
     sitting = "sitting 2027-01-04 10 5 2.5 1.25 0.625\n" + "1.25 A B\n".join(["2.5 C C\n" * 2] * 6)
     contents = sitting * 1000 + "# " + "a long note " * 1_000_000
@@ -76,4 +95,5 @@ signal.signal(signal.SIGINT, signal.default_int_handler)
 
 resumes_after(signal.SIGINT)
 resumes_after(signal.SIGKILL)
+keeps_any_number_of_fixes()
 copes_with_years_of_sittings()
