@@ -38,22 +38,38 @@ with 101.
 Keep a row to about 20 bottles. On a longer one, the test can run out of rounds on its way to a
 threshold that's near an end.
 
+## Fixing a mistyped pick
+Type `fix C` to correct the last pick to C, where a pick is asked for or during a rest:
+
+    Round 4: dip A in bottle 5 (0.1%), and B and C in plain solvent.
+    Which did the perfumer pick? fix c
+    Round 3's pick is now C.
+
+    Round 4: dip B in bottle 6 (0.03%), and A and C in plain solvent.
+
+Everything then goes as if C had been typed the first time, which may end the test. A round that was
+on the screen is drawn afresh, so dip new blotters. A rest keeps its time, and isn't repeated.
+
+Only the last pick can be fixed, though any number of times. A pick that ended the test stands, and
+so does one from before a `--resume`.
+
 ## Keeping a record
 Keep one file for each perfumer and material. A sitting starts with its date and its row, and each
-round has its strength, the scented blotter and the pick. Blank lines, and lines that start with #,
-are for your own notes.
+round has its strength, the scented blotter and the pick. A fix gets a line of its own, which
+overrides the pick before it. Blank lines, and lines that start with #, are for your own notes.
 
     # Iso E Super in ethanol
     sitting 2027-01-04 1 0.1 0.01
     0.1 B B
     0.1 C A
+    fix C
 
-Each answer is on the disk before anything more is shown, so `--resume` can go on after q, Ctrl-C or
-a power cut. Only one test can use a record at a time, so add your notes between tests.
+Each answer or fix is on the disk before anything more is shown, so `--resume` can go on after q,
+Ctrl-C or a power cut. Only one test can use a record at a time, so add your notes between tests.
 
-A record is refused if it has a malformed line, or a round that the test wouldn't have called for.
-The error names the line, and the program never mends it. A power cut in the very moment of saving
-can leave part of a last line. Delete that by hand, and resume.
+A record is refused if it has a malformed line, or a round or a fix that the test wouldn't have
+taken. The error names the line, and the program never mends it. A power cut in the very moment of
+saving can leave part of a last line. Delete that by hand, and resume.
 
 A report gives each sitting's result, and ends like this:
 
@@ -107,7 +123,11 @@ These say what a run does as long as it doesn't crash. That it doesn't is only t
   strength of the bottle that the answer then counts for. The answer counts once, and is right just
   when the letter that was typed is that blotter's. Writing a strength in digits is only tested.
 - **A miss** leads to the next stronger bottle and a second right answer in a row to the next weaker
-  one, as far as the row goes. Nothing else changes the bottle.
+  one, as far as the row goes. Nothing else but a fix changes the bottle.
+- **A fix** leaves the test just as that letter would have if it had been typed the first time. It's
+  for the last round that was answered since the program started, and leaves the earlier ones as
+  they were. With no such round it changes nothing. None is passed over, and none is taken once the
+  test is over. Which replies are fixes, and what the screen says of them, is only tested.
 - **The test goes on** until the stopping rule or the assistant ends it, and never has a 51st round.
   After every ten rounds, the next isn't shown until a whole rest has passed on the clock. When the
   rule ends a test before round 50 is only tested.
@@ -130,13 +150,13 @@ These say what a run does as long as it doesn't crash. That it doesn't is only t
   at that bottle's own strength. The weighing itself, and so how far a perfect score can move the
   estimate, is only tested.
 - **With a record, each answer is added to it and synced** before it counts or the screen moves on,
-  with the strength and the blotter that were shown and the pick that was typed. If that fails,
-  nothing more goes to standard output. The program only writes to a file by adding at its end. How
-  a line is spelled, and that it reads back the same, is only tested.
+  with the strength and the blotter that were shown and the pick that was typed. So is each fix. If
+  that fails, nothing more goes to standard output. The program only writes to a file by adding at
+  its end. How a line is spelled, and that it reads back the same, is only tested.
 - **A round that's read back** is accepted just if the test would have called for it, and then
   counts once, on the same staircase as at the bench. A resumed test takes up the last sitting that
   was read, just as its rounds left it, and the 50 rounds and the rests count those too. Reading the
-  file's text into sittings and rounds is only tested.
+  file's text into sittings, rounds and fixes, and finding each fix's round, is only tested.
 - **A report** changes no file. It judges each sitting that was read as a test is judged, and
   combines those verdicts, once each. There's a combined threshold, and the exit code is 0, just if
   enough sittings found one by the rule above and the report ran to its end. Those always outnumber
@@ -172,12 +192,14 @@ which runs in a sandbox.
 - That a threshold outside the row isn't reported, since that rests on the strengths' logarithms.
 - That a record keeps what it had, and every answer that the screen moved on from, through simulated
   kills, power cuts and disk failures, and that two tests never use it at once.
-- That sittings which are interrupted and resumed, or read back, get the plain model's result.
+- That sittings which are interrupted and resumed, or read back, get the plain model's result. So do
+  ones with random slips and fixes, at the bench and when they're read back.
+- That a fix doesn't start a rest's time again.
 - That the combined range holds the usual threshold at least 85 times in 100, for a simulated nose
   that varies twofold between days, with 2, 3, 5 or 12 sittings on the standard row. For a sharp
   nose on a row of tenfold steps, it was under 70 with 12 sittings.
 - That fewer than 1 in 100 simulated guessers get a combined threshold, even by asking after each of
   20 sittings, and even if those that go badly are stopped so that they're left out. With more than
-  about 40 sittings that are stopped in that way, it would be over 1 in 100 (see NOTES.md).
+  about 40 sittings that are stopped in that way, it would be over 1 in 100.
 - The table's entries, reading the command line, the exit codes 2 and 3, and the rest of what the
   screen says.
