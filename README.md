@@ -115,7 +115,8 @@ the same place between two bottles, so they agree with each other without being 
   more. All the rules above go sitting by sitting.
 
 ## What's proved
-These say what a run does as long as it doesn't crash. That it doesn't is only tested.
+These say what a run does as long as it doesn't crash. That it doesn't is only tested. So is that
+every pick or fix that you type is taken: the proofs say what happens once one is.
 - **A new test's row** has just the bottles on the command line, from the strongest to the weakest.
   A list of valid strengths is only refused as a row if it has fewer than two, or two alike.
 - **Each round's scented blotter** is one fresh draw of three from the system's random source, and
@@ -124,10 +125,9 @@ These say what a run does as long as it doesn't crash. That it doesn't is only t
   when the letter that was typed is that blotter's. Writing a strength in digits is only tested.
 - **A miss** leads to the next stronger bottle and a second right answer in a row to the next weaker
   one, as far as the row goes. Nothing else but a fix changes the bottle.
-- **A fix** leaves the test just as that letter would have if it had been typed the first time. It's
-  for the last round that was answered since the program started, and leaves the earlier ones as
-  they were. With no such round it changes nothing. None is passed over, and none is taken once the
-  test is over. Which replies are fixes, and what the screen says of them, is only tested.
+- **A fix** counts just as if its letter had been typed the first time. It only changes the last
+  pick since the program started, and changes nothing if there's none. No fix is taken once the test
+  is over. Which replies are fixes, and what the screen says of them, is only tested.
 - **The test goes on** until the stopping rule or the assistant ends it, and never has a 51st round.
   After every ten rounds, the next isn't shown until a whole rest has passed on the clock. When the
   rule ends a test before round 50 is only tested.
@@ -135,20 +135,22 @@ These say what a run does as long as it doesn't crash. That it doesn't is only t
   told why. No other nose is told that. Which bottles are ten times as strong is only tested.
 - **A threshold is only found** if the answers beat luck by one of the two leads above, the test
   didn't fail at the strongest bottle, and the weakest bottle that was given was missed. It's the
-  fit's own estimate, and lies in its plausible range. If none is found, the reason is true of the
-  answers, by the rules above, or of the fit's estimate. A test that's stopped by hand with more
-  right answers than misses isn't called guessing, and nor is one that ends on six in a row at the
-  row's weakest bottle and never missed it.
-- **A threshold is stronger than every bottle that clearly wasn't smelled,** even once it's rounded to
-  two digits. How much stronger is only tested.
+  fit's own estimate, and lies in its plausible range.
+- **The reason for finding none** follows the rules above. But "below the weakest bottle" and "above
+  the strongest bottle" only say where the fit's estimate fell, and that can be wrong when bottles
+  are close together, so look at the score sheet too. A test that's stopped by hand with more right
+  answers than misses isn't called guessing. Nor is one that ends on six in a row at the row's
+  weakest bottle and never missed it.
+- **A sitting's threshold is stronger than every bottle that clearly wasn't smelled in it,** even
+  once it's rounded to two digits. How much stronger is only tested.
 - **The result that's printed** is the score sheet and the verdict for all the rounds that were
   played, and no others. It gives a threshold and a range just if one was found. Once a test has
   begun, the exit code is 0 just if that was printed, and 1 just if a reason for finding none was.
   The score sheet's lines, the reasons' wording and the rounding to two digits are only tested.
-- **A perfect score** of any length gives a rate strictly between none and all, and has no misfit
-  with a curve that runs at or above it. The curves' weighing is handed every bottle that was given,
-  at that bottle's own strength. The weighing itself, and so how far a perfect score can move the
-  estimate, is only tested.
+- **A perfect score** of any length is never taken to mean that the bottle is always smelled. It
+  only counts as "at least this high". The fit is handed every bottle that was given, at that
+  bottle's own strength. How it weighs them, and so how far a perfect score can move the estimate,
+  is only tested.
 - **With a record, each answer is added to it and synced** before it counts or the screen moves on,
   with the strength and the blotter that were shown and the pick that was typed. So is each fix. If
   that fails, nothing more goes to standard output. The program only writes to a file by adding at
@@ -165,9 +167,9 @@ These say what a run does as long as it doesn't crash. That it doesn't is only t
 
 ## What's checked at run time
 Each score from Go has to lie between its neighbors in the program's table, or there's no estimate.
-It's proved that no score gets around that check, that one that passes is finite, and that after one
-fails, the score sheet is the last thing on standard output. Nothing is proved about Go's code,
-which runs in a sandbox.
+It's proved that no score gets around that check, that one that passes is finite, and that if one
+fails in a test, the score sheet is the last thing on standard output. Nothing is proved about Go's
+code, which runs in a sandbox.
 
 ## What's only tested
 - That the fit is accurate, and usually finds a threshold that's in the row. For simulated noses on
