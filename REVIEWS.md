@@ -70,3 +70,58 @@ These aren't counted as bugs. All but the first are gaps that README.md or NOTES
 README.md said that no fix is passed over. In a scratch copy that refused every fix at the pick prompt
 from round 4 on, and never took C as a pick, all 144 claims were still proved. The real program takes
 both, so README.md now calls that only tested.
+
+## 2027-01-06, second review, at 37dcc7d
+This looked where the review above didn't. + and - mean the same, and all of it was seen with the
+built program, except the rates of giving out, which come from a model of README.md's rule.
+
+### Bugs
+No new bug was found. The code hasn't changed, so the three above are still open.
+
+Bug 1 also happens on the standard row. `+++-++++++++++-++++-+++-++++-++` scores 10 of 10 at 0.001%
+and 5 of 9 at 0.0003%, and is told "below the weakest bottle". So were 8 in 100 simulated noses
+halfway between those two bottles, with a standard deviation of 0.3 of a tenfold step.
+
+### For the owner to decide
+These aren't counted as bugs, since each follows a rule that was settled or written down, or needs
+unusual input. The ones that could hurt most come first.
+- **A good nose is often called a guesser on a row of 20, which README.md advises is short enough.**
+  Take 20 bottles that halve from 10%, to three digits.
+  `+---+----+-++++----++-++++--++++--++++--++-++-++-+` runs out of rounds with 15 of 16 at 10%, and
+  "the answers look like guessing". A guesser does that well under once in a million, so this sits
+  badly with rule 10 in NOTES.md, but it's one short of the settled lead of fifteen. Simulated noses
+  at 7%, with a standard deviation of 0.25, were told so in 35 of 100 tests on that row, 15 on its
+  first 16 bottles, 5 on 12, and 3 on 10. README.md only warns of rows that are longer than 20.
+- On that row, nine misses, `++-` seven times and q is 14 of 14 at 10%. That's called guessing too,
+  and not stopped too soon, since the misses on the way up outnumber the right answers.
+- A combined threshold can be below a bottle that clearly wasn't smelled. On the standard row, two
+  sittings at 0.017% and one at 0.55%, which scored 0 of 8 at 0.3%, give 0.054%. The ticket applies
+  that rule sitting by sitting, but rule 12 in NOTES.md doesn't say so.
+- A pick that's typed twice, as `a` Enter `a` Enter, also answers the next round, whose blotters were
+  never dipped. `fix` can change that pick, but nothing takes the round back.
+- Once a rest's time is up, a mistyped fix such as `fxi c` just ends the rest, with no complaint. The
+  wrong pick stands unless the assistant notices before the next one.
+- Two records that each start with a byte order mark are refused once they're joined with `cat`. The
+  error asks for a round's strength and letters, at a line that looks like a good sitting's. NOTES.md
+  says that such a mark does no damage, which only holds at the start of the file.
+- A record whose lines end in CR alone, and whose first line is a note, is read as one long note.
+  `--report` then says that too few sittings found a threshold, with no warning.
+
+### Tried, and found right
+- A real terminal: Ctrl-D on an empty line and after a letter, arrow keys, backspace, look-alike
+  letters, Ctrl-Z with `bg` and `fg`, and a hang-up that was then resumed. One test had the real rest
+  of 2 minutes, and then sat idle for 7 more.
+- Go's process: killed during a test, missing, and with odd or no environment variables. The program
+  was also run through a link, from a folder with an odd name, and from one that was moved meanwhile.
+- A record that hits a file size limit in the middle of a line. No part of the line was left.
+- A record that's copied, linked, reported on, touched, or given a new mode or attribute during a
+  test. Only `touch` between `--resume` and the first answer stopped it, with nothing saved lost.
+- A record as the program's own input, a report from a pipe, odd dates, and the least strength that a
+  float holds.
+- 1,500 records of mixed rows and stopped sittings, against the ticket's rule for combining, worked
+  in 50-digit decimals. All agreed, as did every digit of the 581 combined thresholds and ranges.
+- 81,000 simulated sittings on nine rows, some very coarse or uneven. The range held the truth in 87
+  to 98 of 100. No threshold was outside its range, or above a perfect score of 8 or more.
+- 12,000 sittings that were stopped by hand after 12 to 25 rounds. The ranges held 94 or 95 of 100.
+- Steady noses that just guess in up to one round in ten were told that they'd given out in at most
+  1.3 of 100 tests, on five rows.
