@@ -1,9 +1,7 @@
 # Notes
 
 ## Open questions
-- **How should a fix go in a record?** The ticket doesn't say, and rule 13 forbids changing the
-  round's line. It's taken that each fix adds a line of its own, such as `fix C`, which replaces the
-  pick of its sitting's last round so far. Earlier versions of the program call that line damage.
+None.
 
 ## Rules that must always hold
 1. Nobody can predict the scented blotter from earlier rounds.
@@ -22,6 +20,7 @@
     missed at weaker ones.
 11. I'm never given a threshold, or another round, once my nose has given out.
 12. My threshold, as it's printed, is never at or below a bottle that I clearly couldn't smell.
+    This goes sitting by sitting, so a combined threshold may be.
 13. With a record, no answer is lost once the screen has moved on, and nothing that's already in my
     record is ever changed.
 14. A sitting that's resumed or read back gets the same result as the same answers given in one go.
@@ -62,7 +61,7 @@
   rest, as long as that command's `--rest` says. `--report` takes no notice of `--rest`.
 - A sitting's line is malformed unless it has a real date and a valid row, strongest first. A round's
   letters have to be capitals. Strengths go by their value, so 0.10 is 0.1.
-- A fix is saved before it's confirmed, like any answer, even if it's to the same letter. Its line is
+- Each fix adds its own line before it's confirmed, even if it's to the same letter. That line is
   damage unless it's `fix` and one capital letter, in a sitting that has a round and isn't over.
 - Extra spaces, CR LF and a byte order mark don't damage a record. A note's # has to be the first
   thing on its line, and the rest can be in any encoding.
