@@ -1,5 +1,5 @@
 // Combines the thresholds of several sittings.
-import ./row { Row, rounded_strength }
+import ./row { Row }
 import ./verdict { Verdict }
 
 pub data Outcome { row: Row, verdict: Verdict }
@@ -18,7 +18,7 @@ const least_reach = 0.2
 const log_error = 1e-11
 
 // A threshold as it was printed, and the ends of its row, as base-10 logarithms.
-data Finding { threshold: F64, weakest: F64, strongest: F64 }
+data LogFinding { threshold: F64, weakest: F64, strongest: F64 }
 
 pub fn combine(outcomes: [Outcome]) -> Combined? {
   // It takes two thresholds, from more than half of the sittings that aren't left out.
@@ -66,10 +66,10 @@ proof fn counts_add_up(outcomes: [Outcome]) {
 
 fn Outcome.is_left_out(self) -> Bool { @verdict is :not_found(:stopped_too_soon | :gave_out) }
 
-fn Outcome.finding(self) -> Finding? {
-  :found(estimate) = @verdict else return none
-  Finding {
-    threshold: rounded_strength(estimate.threshold).log10(),
+fn Outcome.finding(self) -> LogFinding? {
+  :found(printed) = @verdict else return none
+  LogFinding {
+    threshold: printed.threshold.log10(),
     weakest: @row.strengths[@row.strengths.size - 1].log10(),
     strongest: @row.strengths[0].log10(),
   }

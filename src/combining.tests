@@ -1,18 +1,14 @@
 import random
-import ./fit { Estimate }
-import ./row { Level }
+import ./finding { Finding }
+import ./row { Level, rounded_strength }
 import ./verdict { Reason }
-
-fn at_level(level: Level, row: Row = Row.standard()) -> Outcome {
-  Outcome { row, verdict: :found(Estimate { low: level, threshold: level, high: level }) }
-}
 
 // Returns a sitting whose threshold was printed as this.
 fn found(printed: F64, row: Row = Row.standard()) -> Outcome {
-  level = (printed.log10() * 100.0).round().to_int() else panic("that's finite")
-  expect rounded_strength(level) == printed
-  at_level(level, row)
+  Outcome { row, verdict: :found(Finding { low: printed, threshold: printed, high: printed }) }
 }
+
+fn at_level(level: Level, row: Row) -> Outcome { found(rounded_strength(level), row) }
 
 fn not_found(reason: Reason) -> Outcome {
   Outcome { row: Row.standard(), verdict: :not_found(reason) }

@@ -78,8 +78,9 @@ test "whatever the other answers, a perfect score above the range leaves the thr
   var rng = random.new(1), tried = 0
   while tried < 40 {
     sitting = model.random_sitting(edit rng)
-    :found(before) = sitting.verdict() else continue
+    if sitting.verdict() is not :found(_) { continue }
     (row, answers) = (sitting.row(), sitting.tallies())
+    before = estimate(row, answers)
     closed = List
       .filled_by(answers.size, bottle => bottle)
       .filter(bottle => answers[bottle].tries() == 0 and row.level(bottle) > before.high)

@@ -127,7 +127,7 @@ fn conclude(row: Row, stairs: Staircase) -> Bool {
   claim if succeeds {
     last judge returned outcome
       and result == (outcome is :found(_))
-      and io.printed() == answers + report.conclusion(row, outcome).bytes
+      and io.printed() == answers + report.conclusion(outcome).bytes
   }
 
   // A score from Go that fails its check is never passed over, and leaves only the answers.
@@ -139,7 +139,7 @@ fn conclude(row: Row, stairs: Staircase) -> Bool {
   io.write_stdout("{report.score_sheet(row, stairs.tallies)}\n")
 
   outcome = judge(row, stairs)
-  io.write_stdout(report.conclusion(row, outcome))
+  io.write_stdout(report.conclusion(outcome))
   outcome is :found(_)
 }
 

@@ -186,7 +186,7 @@ fn expect_result(sitting: Sitting, sniff: HostProcess) {
   how = if sitting.is_over() { "is over" } else { "was stopped" }
   expect ending == "{how} after {sitting.rounds.size.with_noun("round", "rounds")}."
   expect sheet.lines().map(line => line.words().list().join(" ")) == sheet_lines(sitting)
-  expect conclusion == report.conclusion(sitting.row(), sitting.verdict())
+  expect conclusion == report.conclusion(sitting.verdict())
   expect shown.count("Threshold") == 1 and sniff.stderr() == ""
 }
 
@@ -791,7 +791,7 @@ test "a sitting that's resumed or read back gets the result of the model's one g
       sitting = model.random_sitting(edit rng)
       expect_result(sitting, play_in_parts(sitting, edit rng))
       rounds = sitting.rounds.size.with_noun("round", "rounds")
-      conclusion = report.conclusion(sitting.row(), sitting.verdict())
+      conclusion = report.conclusion(sitting.verdict())
       entries.add("Sitting {number}, 2027-01-04, {rounds}\n{conclusion}\n")
     }
 
@@ -1090,7 +1090,7 @@ test "a test with fixed picks gets the model's rounds, rests and result, and rea
       outcome = sitting.verdict()
       rounds = sitting.rounds.size.with_noun("round", "rounds")
       expect run_command("--report {number}.txt").stdout
-        .contains(", {rounds}\n{report.conclusion(sitting.row(), outcome)}")
+        .contains(", {rounds}\n{report.conclusion(outcome)}")
       verdicts.add(if outcome is :not_found(reason) { reason.name } else { "found" })
     }
 

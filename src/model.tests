@@ -1,6 +1,8 @@
 // A slow, plain model of a test, written from README.md and NOTES.md. It keeps only the rounds, and
-// works everything else out from them. Apart from the fit, it mustn't call the code that it checks.
+// works everything else out from them. Apart from the fit and its rounding, it mustn't call the
+// code that it checks.
 import random
+import ./finding { Finding }
 import ./fit
 import ./row { Row, Strength }
 import ./tally { Tally }
@@ -113,7 +115,7 @@ pub fn Sitting.verdict(self) -> Verdict {
   // The estimate is on a grid, whose nearest point to a bottle may be 1.2% away from it.
   if strength > row.strengths[0] * 1.012 { return :not_found(:above_row) }
   if strength < row.strengths[@bottles - 1] / 1.012 { return :not_found(:below_row) }
-  :found(estimate)
+  :found(Finding.of(row, estimate))
 }
 
 // Makes up a test, on a short row or a long one. The perfumer does better at the strong bottles or

@@ -1,6 +1,7 @@
 // Whole tests of simulated perfumers, whose true thresholds are known.
 import random
 import ./combining { Outcome, combine }
+import ./fit
 import ./guessing { looks_like_guessing }
 import ./helpers { printed_threshold }
 import ./report
@@ -29,6 +30,15 @@ fn Nose.play(self, row: Row, edit rng: random.Rng) -> Staircase {
 
 fn Nose.sit(self, row: Row, edit rng: random.Rng) -> Verdict { judge(row, @play(row, edit rng)) }
 
+// Returns a result's low end, threshold and high end, in tenfold steps from 1%. An end that's past
+// the row only reaches as far as the fit's does, and not to every threshold out there.
+fn found_in_steps(row: Row, stairs: Staircase) -> (F64, F64, F64)? {
+  :found(finding) = judge(row, stairs) else return none
+  low = finding.low?.log10() else (F64(fit.estimate(row, stairs.tallies).low) / 100.0)
+  high = finding.high?.log10() else (F64(fit.estimate(row, stairs.tallies).high) / 100.0)
+  (low, finding.threshold.log10(), high)
+}
+
 fn count_found(nose: Nose, sittings: Int) -> Int {
   var rng = random.new(1), found = 0
   for _ in 0..sittings {
@@ -49,12 +59,11 @@ test "the range usually holds the true threshold, and is narrow enough to be of 
   var rng = random.new(1), found = 0, held = 0, error = 0.0, distance = 0.0, width = 0.0
   for _ in 0..200 {
     nose = Nose { threshold: -2.7 + 3.0 * rng.float(), spread, slips }
-    :found(estimate) = nose.sit(row, edit rng) else continue
-    (low, high) = (F64(estimate.low) / 100.0, F64(estimate.high) / 100.0)
+    (low, threshold, high) = found_in_steps(row, nose.play(row, edit rng)) else continue
     found += 1
     if low <= nose.threshold <= high { held += 1 }
-    error += F64(estimate.threshold) / 100.0 - nose.threshold
-    distance += (F64(estimate.threshold) / 100.0 - nose.threshold).abs()
+    error += threshold - nose.threshold
+    distance += (threshold - nose.threshold).abs()
     width += high - low
   }
 
@@ -71,9 +80,10 @@ test "the range holds the threshold of a nose with no gray area more often than 
   var rng = random.new(1), held = 0, distance = 0.0
   for _ in 0..300 {
     nose = Nose { threshold: -2.7 + 3.0 * rng.float(), spread: 0.0 }
-    :found(estimate) = nose.sit(Row.standard(), edit rng) else continue
-    if F64(estimate.low) <= nose.threshold * 100.0 <= F64(estimate.high) { held += 1 }
-    distance += (F64(estimate.threshold) / 100.0 - nose.threshold).abs()
+    stairs = nose.play(Row.standard(), edit rng)
+    (low, threshold, high) = found_in_steps(Row.standard(), stairs) else continue
+    if low <= nose.threshold <= high { held += 1 }
+    distance += (threshold - nose.threshold).abs()
   }
 
   expect held >= 180 and distance / 300.0 < 0.3
@@ -103,8 +113,8 @@ test "the threshold that's printed is stronger than any bottle that clearly wasn
     for bottle, tally in stairs.tallies {
       if tally.missed < tally.right + 5 { continue }
       if stairs.tallies[bottle + 1..].any(weaker => weaker.right > weaker.missed) { continue }
-      :found(estimate) = judge(row, stairs) else continue
-      expect printed_threshold(report.conclusion(row, :found(estimate))) > row.strengths[bottle]
+      :found(finding) = judge(row, stairs) else continue
+      expect printed_threshold(report.conclusion(:found(finding))) > row.strengths[bottle]
       tried += 1
     }
   }
@@ -118,10 +128,10 @@ test "the estimate is as good after a perfect score, short or long" {
     nose = Nose { threshold: -2.7 + 3.0 * rng.float(), spread: 0.5, slips: 0.02 }
     stairs = nose.play(Row.standard(), edit rng)
     if not stairs.tallies.has(Tally { right: length }) { continue }
-    :found(estimate) = judge(Row.standard(), stairs) else continue
+    (low, threshold, high) = found_in_steps(Row.standard(), stairs) else continue
     found += 1
-    if F64(estimate.low) <= nose.threshold * 100.0 <= F64(estimate.high) { held += 1 }
-    distance += (F64(estimate.threshold) / 100.0 - nose.threshold).abs()
+    if low <= nose.threshold <= high { held += 1 }
+    distance += (threshold - nose.threshold).abs()
   }
 
   expect held * 100 >= found * 85 and distance / F64(found) < 0.3
@@ -144,8 +154,8 @@ test "a nose that gives out partway is seldom told ten times its fresh threshold
       )
     }
 
-    :found(estimate) = judge(row, stairs) else continue
-    if F64(estimate.threshold) / 100.0 > nose.threshold + 1.0 { overdosed += 1 }
+    (_, threshold, _) = found_in_steps(row, stairs) else continue
+    if threshold > nose.threshold + 1.0 { overdosed += 1 }
   }
 
   expect overdosed < 20

@@ -1,9 +1,9 @@
 // Words the results.
 import unicode
 import ./combining { Combined }
-import ./fit { Estimate }
+import ./finding { Finding }
 import ./record { Sitting }
-import ./row { Level, Row, percent, rounded_strength }
+import ./row { Row, percent }
 import ./staircase { Staircase }
 import ./tally { Tally }
 import ./verdict { Reason, Verdict }
@@ -27,24 +27,22 @@ pub fn score_sheet(row: Row, tallies: [Tally]) -> Text {
   unicode.format_table(lines, [:right, :left, :left])
 }
 
-pub fn conclusion(row: Row, verdict: Verdict) -> Text {
-  // A threshold is given just if one was found, and each number is the estimate's own.
+pub fn conclusion(verdict: Verdict) -> Text {
+  // A threshold is given just if one was found, and each number is the finding's own.
   claim match verdict {
-    :found(estimate) => {
-      low = if estimate.low >= row.weakest_level() {
-        rounded(estimate.low).bytes
-      } else {
-        "below the weakest bottle".bytes
+    :found(finding) => {
+      low = match finding.low {
+        some(strength) => percent(strength).bytes
+        none => "below the weakest bottle".bytes
       }
 
-      high = if estimate.high <= row.strongest_level() {
-        rounded(estimate.high).bytes
-      } else {
-        "above the strongest bottle".bytes
+      high = match finding.high {
+        some(strength) => percent(strength).bytes
+        none => "above the strongest bottle".bytes
       }
 
       result.bytes
-        == "Threshold: {percent(rounded_strength(estimate.threshold))} ".bytes
+        == "Threshold: {percent(finding.threshold)} ".bytes
           + "(smelled half of the time, not counting lucky guesses)\n".bytes
           + "Plausible range: from ".bytes
           + low
@@ -56,20 +54,15 @@ pub fn conclusion(row: Row, verdict: Verdict) -> Text {
   }
 
   match verdict {
-    :found(estimate) => finding(row, estimate)
+    :found(finding) => in_words(finding)
     :not_found(reason) => "Threshold not found: {explanation(reason)}\n"
   }
 }
 
-fn finding(row: Row, estimate: Estimate) -> Text {
-  // No answer says how far the range goes past an end of the row, so no number is given there.
-  is_open_below = estimate.low < row.weakest_level()
-  is_open_above = estimate.high > row.strongest_level()
-  low = if is_open_below { none } else { rounded_strength(estimate.low) }
-  high = if is_open_above { none } else { rounded_strength(estimate.high) }
+fn in_words(finding: Finding) -> Text {
   """
-    Threshold: {rounded(estimate.threshold)} (smelled half of the time, not counting lucky guesses)
-    {plausible_range(low, high)}
+    Threshold: {percent(finding.threshold)} (smelled half of the time, not counting lucky guesses)
+    {plausible_range(finding.low, finding.high)}
 
     """
 }
@@ -83,7 +76,7 @@ fn plausible_range(low: F64?, high: F64?) -> Text {
 // Returns one sitting's part of the report on a record.
 pub fn entry(number: Int, sitting: Sitting, verdict: Verdict) -> Text {
   rounds = sitting.stairs.rounds.with_noun("round", "rounds")
-  "Sitting {number}, {sitting.date}, {rounds}\n{conclusion(sitting.row, verdict)}\n"
+  "Sitting {number}, {sitting.date}, {rounds}\n{conclusion(verdict)}\n"
 }
 
 pub fn combined_conclusion(outcome: Combined?, sittings: Size) -> Text {
@@ -104,5 +97,3 @@ table explanation(reason: Reason) -> Str {
   :above_row        => "it seems to be above the strongest bottle. Try stronger dilutions."
   :below_row        => "it seems to be below the weakest bottle. Try weaker dilutions."
 }
-
-fn rounded(level: Level) -> Text { percent(rounded_strength(level)) }

@@ -1,3 +1,10 @@
+import ./fit { Estimate }
+import ./row { Level, rounded_strength }
+
+fn rounded(level: Level) -> Text { percent(rounded_strength(level)) }
+
+fn finding(row: Row, estimate: Estimate) -> Text { conclusion(:found(Finding.of(row, estimate))) }
+
 test "the score sheet has a line for each bottle" {
   tallies = [Tally {}, Tally { right: 10 }, Tally { right: 2, missed: 5 }]
   expect score_sheet(Row.of([10.0, 0.5, 0.025]), tallies) == """
@@ -10,12 +17,11 @@ test "the score sheet has a line for each bottle" {
 }
 
 test "a threshold comes with its range" {
-  expect conclusion(Row.standard(), :found(Estimate { low: -199, threshold: -152, high: -111 }))
-    == """
-      Threshold: 0.03% (smelled half of the time, not counting lucky guesses)
-      Plausible range: from 0.01% to 0.078% (about 9 chances in 10)
+  expect finding(Row.standard(), Estimate { low: -199, threshold: -152, high: -111 }) == """
+    Threshold: 0.03% (smelled half of the time, not counting lucky guesses)
+    Plausible range: from 0.01% to 0.078% (about 9 chances in 10)
 
-      """
+    """
 }
 
 test "a range that runs off the row has no number at that end" {
@@ -26,14 +32,14 @@ test "a range that runs off the row has no number at that end" {
 }
 
 test "a threshold that wasn't found comes with no number" {
-  text = conclusion(Row.standard(), :not_found(each(Reason.all)))
+  text = conclusion(:not_found(each(Reason.all)))
   expect text.starts_with("Threshold not found: ") and not text.contains("%")
 }
 
 test "a threshold outside the row comes with advice that points toward it" {
-  expect conclusion(Row.standard(), :not_found(:above_row))
+  expect conclusion(:not_found(:above_row))
     .ends_with("above the strongest bottle. Try stronger dilutions.\n")
-  expect conclusion(Row.standard(), :not_found(:below_row))
+  expect conclusion(:not_found(:below_row))
     .ends_with("below the weakest bottle. Try weaker dilutions.\n")
 }
 

@@ -1,29 +1,28 @@
 // Decides whether a test found a threshold.
-import ./fit { Estimate, is_above_unsmelled }
+import ./finding { Finding }
+import ./fit { is_above_unsmelled }
 import ./guessing { beats_luck, lead_of, looks_like_guessing }
-import ./row { Row, rounded_strength }
+import ./row { Row }
 import ./staircase { Staircase }
 import ./tally { Tally }
 
 // A test that's stopped by hand needs this many turns to be worth fitting.
 const turns_for_early_stop = 4
 
-pub type Verdict = found(Estimate) | not_found(Reason)
+pub type Verdict = found(Finding) | not_found(Reason)
 pub type Reason = gave_out | stopped_too_soon | guessing | never_missed | above_row | below_row
 
 pub fn judge(row: Row, stairs: Staircase) -> Verdict {
   require stairs.tallies.size == row.strengths.size
 
   spec tallies = stairs.tallies
-  claim if succeeds and result is :found(estimate) {
-    beats_luck(tallies)
-      and estimate.low <= estimate.threshold <= estimate.high
-      and row.weakest_level() <= estimate.threshold <= row.strongest_level()
+  claim if succeeds and result is :found(finding) {
+    beats_luck(tallies) and finding.is_in_its_range()
   }
 
   // As it's printed, the threshold is stronger than any bottle that clearly wasn't smelled.
-  claim if succeeds and result is :found(estimate) {
-    is_above_unsmelled(rounded_strength(estimate.threshold), row, tallies)
+  claim if succeeds and result is :found(finding) {
+    is_above_unsmelled(finding.threshold, row, tallies)
   }
 
   // Any bottle with a perfect score has a weaker one that was missed.
@@ -48,7 +47,11 @@ pub fn judge(row: Row, stairs: Staircase) -> Verdict {
 
   // The threshold is the fit's, for these answers.
   claim before fit.estimate(fitted_row, fitted) { identical(fitted_row, row) and fitted == tallies }
-  claim if succeeds and result is :found(estimate) { last fit.estimate returned estimate }
+  claim if succeeds and result is :found(finding) {
+    last fit.estimate returned fitted
+      and row.weakest_level() <= fitted.threshold <= row.strongest_level()
+      and finding == Finding.of(row, fitted)
+  }
 
   // Good answers that had no chance to beat luck aren't called guessing. They may have been stopped
   // by hand, or have run out of weaker bottles.
@@ -88,7 +91,7 @@ pub fn judge(row: Row, stairs: Staircase) -> Verdict {
   estimate = fit.estimate(row, stairs.tallies)
   if estimate.threshold > row.strongest_level() { return :not_found(:above_row) }
   if estimate.threshold < row.weakest_level() { return :not_found(:below_row) }
-  :found(estimate)
+  :found(Finding.of(row, estimate))
 }
 
 // Answers that are more often right than not may only have needed more rounds to beat luck.

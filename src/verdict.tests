@@ -5,7 +5,7 @@ import ./model
 fn verdict(answers: Str, row: Row = Row.standard()) -> Verdict { judge(row, after(answers, row)) }
 
 test "a test that settles between two bottles finds a threshold there" {
-  expect verdict("++++" + "-++".repeat(5)) is :found(estimate) and -200 < estimate.threshold < -152
+  expect verdict("++++" + "-++".repeat(5)) is :found(finding) and 0.01 < finding.threshold < 0.03
 }
 
 test "answers that look like guessing find nothing" {

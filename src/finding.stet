@@ -1,0 +1,28 @@
+// A sitting's threshold and its range, as they're printed.
+import ./fit { Estimate }
+import ./row { Row, rounded_strength }
+
+// The strengths are in percent, to two digits. No answer says how far the range goes past an end of
+// the row, so it has no number there.
+pub data Finding { low: F64?, threshold: F64, high: F64? }
+
+pub spec fn Finding.is_in_its_range(self) -> Bool {
+  (@low else @threshold) <= @threshold <= (@high else @threshold)
+}
+
+pub fn Finding.of(row: Row, estimate: Estimate) -> Finding {
+  // Each number is the estimate's own, and an end is left open just if it's past the row.
+  claim result.threshold == rounded_strength(estimate.threshold)
+  claim (result.low is none) == (estimate.low < row.weakest_level())
+  claim (result.high is none) == (estimate.high > row.strongest_level())
+  claim if result.low is some(low) { low == rounded_strength(estimate.low) }
+  claim if result.high is some(high) { high == rounded_strength(estimate.high) }
+
+  is_open_below = estimate.low < row.weakest_level()
+  is_open_above = estimate.high > row.strongest_level()
+  Finding {
+    low: if is_open_below { none } else { rounded_strength(estimate.low) },
+    threshold: rounded_strength(estimate.threshold),
+    high: if is_open_above { none } else { rounded_strength(estimate.high) },
+  }
+}
