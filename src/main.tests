@@ -1100,3 +1100,17 @@ test "a test with fixed picks gets the model's rounds, rests and result, and rea
     )
   })
 }
+
+fn finding_lines(threshold: Str, range: Str) -> Text {
+  "Threshold: {threshold} (smelled half of the time, not counting lucky guesses)\n"
+    + "Plausible range: from {range} (about 9 chances in 10)\n"
+}
+
+test "a threshold isn't rounded out of the row" with scenarios {
+  contents = recorded("2027-01-04", [5.0, 1.0, 0.2, 0.04, 0.008], "++++++-++-+++++-+++-++++++-+-++")
+  with_tool(() => expect_report(contents, 1, """
+    Sitting 1, 2027-01-04, 31 rounds
+    {finding_lines("0.008%", "below the weakest bottle to 0.02%")}
+    {too_few}
+    """))
+}
