@@ -20,7 +20,12 @@ pub fn judge(row: Row, stairs: Staircase) -> Verdict {
     beats_luck(tallies) and finding.is_in_its_range()
   }
 
-  // As it's printed, the threshold is stronger than any bottle that clearly wasn't smelled.
+  // As it's printed, the threshold is inside the row.
+  claim if succeeds and result is :found(finding) {
+    row.strengths[row.strengths.size - 1] <= finding.threshold <= row.strengths[0]
+  }
+
+  // It's stronger than any bottle that clearly wasn't smelled.
   claim if succeeds and result is :found(finding) {
     is_above_unsmelled(finding.threshold, row, tallies)
   }
