@@ -1,7 +1,9 @@
 # Notes
 
 ## Open questions
-None.
+- **What if the nearest two-digit number inside the row is one that clearly wasn't smelled?** With
+  only 1.25% and 1.2%, missing all of 1.2% rounds to 1.3%. Bringing that into the row, as the ticket
+  asks, would give 1.2% and break rule 12. So it's reported as above the strongest bottle.
 
 ## Rules that must always hold
 1. Nobody can predict the scented blotter from earlier rounds.
@@ -28,6 +30,7 @@ None.
 16. A test with fixed picks gets the same score sheet and result as if those letters had been typed
     the first time.
 17. A fix never changes any pick but the last.
+18. A sitting's printed threshold is inside its row.
 
 ## Other rules
 - A row has at least two bottles and no two alike, each above 0% and at most 100%. They're numbered

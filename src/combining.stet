@@ -70,8 +70,8 @@ fn Outcome.finding(self) -> LogFinding? {
   :found(printed) = @verdict else return none
   LogFinding {
     threshold: printed.threshold.log10(),
-    weakest: @row.strengths[@row.strengths.size - 1].log10(),
-    strongest: @row.strengths[0].log10(),
+    weakest: @row.weakest().log10(),
+    strongest: @row.strongest().log10(),
   }
 }
 

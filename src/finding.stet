@@ -26,3 +26,12 @@ pub fn Finding.of(row: Row, estimate: Estimate) -> Finding {
     high: if is_open_above { none } else { rounded_strength(estimate.high) },
   }
 }
+
+// Gives another threshold, and stretches the range to hold it if need be.
+pub fn Finding.moved_to(self, threshold: F64) -> Finding {
+  Finding {
+    low: @low.map(low => min(low, threshold)),
+    threshold,
+    high: @high.map(high => max(high, threshold)),
+  }
+}

@@ -135,6 +135,13 @@ fn strongest_unsmelled(tallies: [Tally]) -> Int? {
   first + try tallies[first..].find_where(tally => tally.missed - tally.right >= unsmelled_deficit)
 }
 
+// Returns whether a strength is at or below a bottle that clearly wasn't smelled.
+pub fn is_unsmelled(strength: F64, row: Row, tallies: [Tally]) -> Bool {
+  require tallies.size == row.strengths.size
+
+  strongest_unsmelled(tallies) is some(bottle) and strength <= row.strengths[bottle]
+}
+
 pub spec fn is_above_unsmelled(strength: F64, row: Row, tallies: [Tally]) -> Bool {
   tallies.size <= row.strengths.size and every bottle, tally in tallies {
     strength > row.strengths[bottle]

@@ -108,14 +108,55 @@ pub fn Sitting.verdict(self) -> Verdict {
     return :not_found(:never_missed)
   }
 
-  row = @row()
-  estimate = fit.estimate(row, @tallies())
-  strength = 10.0.pow(F64(estimate.threshold) / 100.0)
+  fitted_verdict(@row(), @tallies())
+}
 
-  // The estimate is on a grid, whose nearest point to a bottle may be 1.2% away from it.
-  if strength > row.strengths[0] * 1.012 { return :not_found(:above_row) }
-  if strength < row.strengths[@bottles - 1] / 1.012 { return :not_found(:below_row) }
-  :found(Finding.of(row, estimate))
+// Tries every number of two digits from 1e-14 to 990, and returns the nearest one that fits.
+fn nearest_two_digits(target: F64, fits: fn(F64) -> Bool) -> F64? {
+  List
+    .filled_by(17 * 90, at => F64.from_decimal(10 + at % 90, at / 90 - 15))
+    .filter(number => fits(number))
+    .min_by(number => (number - target).abs())
+}
+
+// Returns the verdict on any row's score sheet, if there's no other reason for finding none.
+pub fn fitted_verdict(row: Row, tallies: [Tally]) -> Verdict {
+  (weakest, strongest) = (row.strengths[tallies.size - 1], row.strengths[0])
+  estimate = fit.estimate(row, tallies)
+  fitted = Finding.of(row, estimate)
+
+  // The estimate is on a grid, whose nearest point to a bottle may be half a level away from it.
+  if F64(estimate.threshold) > 100.0 * strongest.log10() + 0.5 { return :not_found(:above_row) }
+  if F64(estimate.threshold) < 100.0 * weakest.log10() - 0.5 { return :not_found(:below_row) }
+
+  inside = nearest_two_digits(fitted.threshold, number => {
+    weakest <= number <= strongest and not is_clearly_unsmelled(number, row, tallies)
+  })
+
+  if inside is some(threshold) { return found_at(threshold, fitted, threshold, threshold) }
+  :not_found(if fitted.threshold > strongest { :above_row } else { :below_row })
+}
+
+fn is_clearly_unsmelled(strength: F64, row: Row, tallies: [Tally]) -> Bool {
+  for bottle, tally in reverse tallies {
+    if tally.right > tally.missed { return false }
+    if tally.missed >= tally.right + 5 and strength <= row.strengths[bottle] { return true }
+  }
+
+  false
+}
+
+// The range is the fitted one, stretched if need be to reach both strengths.
+fn found_at(threshold: F64, fitted: Finding, weak: F64, strong: F64) -> Verdict {
+  :found(Finding {
+    low: if fitted.low is some(low) { nearest_two_digits(low, end => end <= weak) } else { none },
+    threshold,
+    high: if fitted.high is some(high) {
+      nearest_two_digits(high, end => end >= strong)
+    } else {
+      none
+    },
+  })
 }
 
 // Makes up a test, on a short row or a long one. The perfumer does better at the strong bottles or

@@ -1,9 +1,11 @@
 // Whole tests of simulated perfumers, whose true thresholds are known.
 import random
 import ./combining { Outcome, combine }
+import ./finding { Finding }
 import ./fit
 import ./guessing { looks_like_guessing }
 import ./helpers { printed_threshold }
+import ./model
 import ./report
 import ./row { Row, Strength }
 import ./staircase { Staircase }
@@ -118,6 +120,27 @@ test "the threshold that's printed is stronger than any bottle that clearly wasn
       tried += 1
     }
   }
+}
+
+test "on any row, the threshold and its range are placed as in the plain model" {
+  set_time_limit(120s)
+  var rng = random.new(1), tried = 0, moved = 0
+  while tried < 3000 {
+    row = random_row(edit rng)
+    threshold = row.strengths[rng.below(row.strengths.size)].log10() + 0.001
+    nose = Nose { threshold, spread: [0.0, 0.1, 0.5][rng.below(3)], slips: 0.02 }
+    stairs = nose.play(row, edit rng)
+    outcome = judge(row, stairs)
+    if outcome is not :found(_) | :not_found(:above_row | :below_row) { continue }
+    expect outcome == model.fitted_verdict(row, stairs.tallies)
+    tried += 1
+
+    :found(finding) = outcome else continue
+    if finding != Finding.of(row, fit.estimate(row, stairs.tallies)) { moved += 1 }
+  }
+
+  // Some thresholds have to differ from the fit's for this to show much.
+  expect moved >= 10
 }
 
 test "the estimate is as good after a perfect score, short or long" {

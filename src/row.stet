@@ -39,6 +39,9 @@ spec fn are_all_different(strengths: [Strength]) -> Bool {
   }
 }
 
+pub fn Row.strongest(self) -> Strength { @strengths[0] }
+pub fn Row.weakest(self) -> Strength { @strengths[@strengths.size - 1] }
+
 // Names a bottle for the assistant, who counts from 1.
 pub fn Row.label(self, bottle: Int) -> Text {
   require 0 <= bottle < @strengths.size

@@ -1,10 +1,11 @@
 // Decides whether a test found a threshold.
 import ./finding { Finding }
-import ./fit { is_above_unsmelled }
+import ./fit { Estimate, is_above_unsmelled }
 import ./guessing { beats_luck, lead_of, looks_like_guessing }
 import ./row { Row }
 import ./staircase { Staircase }
 import ./tally { Tally }
+import ./two_digits
 
 // A test that's stopped by hand needs this many turns to be worth fitting.
 const turns_for_early_stop = 4
@@ -93,10 +94,30 @@ pub fn judge(row: Row, stairs: Staircase) -> Verdict {
   if looks_like_guessing(stairs.tallies) { return :not_found(:guessing) }
   if is_never_missed { return :not_found(:never_missed) }
 
-  estimate = fit.estimate(row, stairs.tallies)
+  place(row, stairs.tallies, fit.estimate(row, stairs.tallies))
+}
+
+// Gives the fit's estimate its place in the row, or says which end it's past.
+fn place(row: Row, tallies: [Tally], estimate: Estimate) -> Verdict {
+  require tallies.size == row.strengths.size
+
+  fitted = Finding.of(row, estimate)
   if estimate.threshold > row.strongest_level() { return :not_found(:above_row) }
   if estimate.threshold < row.weakest_level() { return :not_found(:below_row) }
-  :found(Finding.of(row, estimate))
+
+  // Rounding can carry the threshold just past an end of the row.
+  var threshold = fitted.threshold
+  if threshold < row.weakest() {
+    threshold = two_digits.at_least(row.weakest())
+    if threshold > row.strongest() { return :not_found(:below_row) }
+  } else if threshold > row.strongest() {
+    threshold = two_digits.at_most(row.strongest())
+    if threshold < row.weakest() or fit.is_unsmelled(threshold, row, tallies) {
+      return :not_found(:above_row)
+    }
+  }
+
+  :found(fitted.moved_to(threshold))
 }
 
 // Answers that are more often right than not may only have needed more rounds to beat luck.
