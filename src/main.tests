@@ -1114,3 +1114,42 @@ test "a threshold isn't rounded out of the row" with scenarios {
     {too_few}
     """))
 }
+
+test "one lucky guess doesn't take the threshold from between two bottles" with scenarios {
+  lucky = "++-++-+++-++-++-++"
+  contents = recorded("2027-01-04", [10.0, 5.0, 2.5], lucky)
+    + recorded("2027-01-05", [6.0, 5.0, 4.0, 3.0], lucky)
+    + recorded("2027-01-06", halves, lucky)
+  with_tool(() => expect_report(contents, 0, """
+    Sitting 1, 2027-01-04, 18 rounds
+    {finding_lines("3.5%", "below the weakest bottle to 5%")}
+    Sitting 2, 2027-01-05, 18 rounds
+    {finding_lines("4.5%", "below the weakest bottle to 5%")}
+    Sitting 3, 2027-01-06, 18 rounds
+    {finding_lines("1.8%", "below the weakest bottle to 2.5%")}
+    Combined threshold: 3% (from 3 of 3 sittings)
+    Plausible range: from 1.4% to 6.8% (about 9 chances in 10)
+
+    """))
+}
+
+test "a threshold between the two weakest bottles isn't below the row" with scenarios {
+  contents = recorded("2027-01-04", Row.standard().strengths, "+++-++++++++++-++++-+++-++++-++")
+  with_tool(() => expect_report(contents, 1, """
+    Sitting 1, 2027-01-04, 31 rounds
+    {finding_lines("0.00041%", "below the weakest bottle to 0.001%")}
+    {too_few}
+    """))
+}
+
+test "nor is one between the two strongest above it" with scenarios {
+  (bottles, answers, threshold) = each(
+    ("10 9 8 7 6 5 4 3 2 1", "---+-++-+++-+++--++--+-+-++-+++-++-++", 9.7),
+    ("1.25 0.625 0.3125 0.156", "+-++-++---++-+--+++-++-+++-+--+++", 1.1),
+  )
+
+  with_tool(() => {
+    sniff = sit_with_answers(bottles, answers)
+    expect sniff.wait_for_exit(1s) == 0 and printed_threshold(sniff.stdout()) == threshold
+  })
+}
