@@ -143,6 +143,20 @@ test "on any row, the threshold and its range are placed as in the plain model" 
   expect moved >= 10
 }
 
+test "a sharp nose between any two bottles is seldom said to be outside the row" {
+  set_time_limit(120s)
+  row = row_of_steps(each(1.2, 2.0, 3.0), 5)
+  bottle = each(0..4)
+  middle = (row.strengths[bottle] * row.strengths[bottle + 1]).sqrt()
+  nose = Nose { threshold: middle.log10(), spread: 0.0 }
+  var rng = random.new(1), misled = 0
+  for _ in 0..100 {
+    if nose.sit(row, edit rng) is :not_found(:above_row | :below_row) { misled += 1 }
+  }
+
+  expect misled <= 5
+}
+
 test "the estimate is as good after a perfect score, short or long" {
   set_time_limit(120s)
   length = each(2, 4, 6, 8, 10, 12)

@@ -3,6 +3,7 @@ import ./finding { Finding }
 import ./fit { Estimate, is_above_unsmelled }
 import ./guessing { beats_luck, lead_of, looks_like_guessing }
 import ./row { Row }
+import ./split { agrees_with_split }
 import ./staircase { Staircase }
 import ./tally { Tally }
 import ./two_digits
@@ -24,6 +25,11 @@ pub fn judge(row: Row, stairs: Staircase) -> Verdict {
   // As it's printed, the threshold is inside the row.
   claim if succeeds and result is :found(finding) {
     row.strengths[row.strengths.size - 1] <= finding.threshold <= row.strengths[0]
+  }
+
+  // It's between the two bottles where the score sheet splits.
+  claim if succeeds and result is :found(finding) {
+    agrees_with_split(finding.threshold, row, tallies)
   }
 
   // It's stronger than any bottle that clearly wasn't smelled.
