@@ -30,7 +30,8 @@
 16. A test with fixed picks gets the same score sheet and result as if those letters had been typed
     the first time.
 17. A fix never changes any pick but the last.
-18. A sitting's printed threshold is inside its row.
+18. A sitting's printed threshold is inside its row. If its sheet splits, it's above the weaker of
+    the two bottles and at most the stronger, as long as a two-digit number is.
 
 ## Other rules
 - A row has at least two bottles and no two alike, each above 0% and at most 100%. They're numbered
@@ -52,6 +53,9 @@
   strongest miss called for.
 - The threshold and its range are given to two significant digits, even between close bottles. With
   only 1.04% and 1%, missing all of 1% gives 1.1%, which is reported as above the strongest bottle.
+- A split's threshold that rounds out of the split goes to the nearest two-digit number in it.
+- A range is only stretched to a split's bottles if the split overrules the fit. It's then rounded
+  outward, so it reaches 0.625% and 1.25% as 0.62% and 1.3%, even if those are the row's ends.
 - The score sheet is printed even if no threshold is found, or a score from Go fails its check.
 - A nose that gives out has one count of misses for the whole test. A miss adds to it if it's at ten
   times the strength of any bottle that was shown by then.

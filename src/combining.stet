@@ -1,5 +1,6 @@
 // Combines the thresholds of several sittings.
 import ./row { Row }
+import ./two_digits { log_error }
 import ./verdict { Verdict }
 
 pub data Outcome { row: Row, verdict: Verdict }
@@ -12,10 +13,6 @@ pub data Combined { found: Size, low: F64?, threshold: F64, high: F64? }
 // sittings happen to agree.
 const least_deviation = 0.3
 const least_reach = 0.2
-
-// An end can fall exactly on a bottle, or halfway between two roundings: 0.1% and 0.4% reach down
-// to 0.05%. This keeps the error in the logarithms from deciding such a tie.
-const log_error = 1e-11
 
 // A threshold as it was printed, and the ends of its row, as base-10 logarithms.
 data LogFinding { threshold: F64, weakest: F64, strongest: F64 }
@@ -45,9 +42,9 @@ pub fn combine(outcomes: [Outcome]) -> Combined? {
   is_open_above = findings.all(finding => high > finding.strongest + log_error)
   Combined {
     found: findings.size,
-    low: if is_open_below { none } else { in_two_digits(low) },
-    threshold: in_two_digits(mean),
-    high: if is_open_above { none } else { in_two_digits(high) },
+    low: if is_open_below { none } else { two_digits.from_log(low) },
+    threshold: two_digits.from_log(mean),
+    high: if is_open_above { none } else { two_digits.from_log(high) },
   }
 }
 
@@ -83,12 +80,4 @@ fn mean_and_reach(logs: [F64]) -> (F64, F64) {
   mean = logs.sum() / count
   deviation = (logs.sum(log => (log - mean).powi(2)) / (count - 1.0)).sqrt()
   (mean, max(2.0 * max(deviation, least_deviation) / count.sqrt(), least_reach))
-}
-
-// This doesn't go by way of a Level, since rounding twice can change the second digit.
-fn in_two_digits(log: F64) -> F64 {
-  exponent = log.floor().to_int() else panic("a strength's logarithm is finite")
-  digits = 10.0.pow(1.0 + log - F64(exponent) + log_error).round().to_int()
-    else panic("that's from 10 to 100")
-  F64.from_decimal(digits, exponent - 1)
 }

@@ -1,6 +1,7 @@
 // A sitting's threshold and its range, as they're printed.
 import ./fit { Estimate }
-import ./row { Row, rounded_strength }
+import ./row { Row, Strength, rounded_strength }
+import ./two_digits
 
 // The strengths are in percent, to two digits. No answer says how far the range goes past an end of
 // the row, so it has no number there.
@@ -33,5 +34,14 @@ pub fn Finding.moved_to(self, threshold: F64) -> Finding {
     low: @low.map(low => min(low, threshold)),
     threshold,
     high: @high.map(high => max(high, threshold)),
+  }
+}
+
+// Stretches the range, if need be, so that it reaches two bottles even as it's printed.
+pub fn Finding.reaching(self, weaker: Strength, stronger: Strength) -> Finding {
+  Finding {
+    low: @low.map(low => min(low, two_digits.at_most(weaker))),
+    threshold: @threshold,
+    high: @high.map(high => max(high, two_digits.at_least(stronger))),
   }
 }

@@ -126,8 +126,27 @@ pub fn fitted_verdict(row: Row, tallies: [Tally]) -> Verdict {
   fitted = Finding.of(row, estimate)
 
   // The estimate is on a grid, whose nearest point to a bottle may be half a level away from it.
-  if F64(estimate.threshold) > 100.0 * strongest.log10() + 0.5 { return :not_found(:above_row) }
-  if F64(estimate.threshold) < 100.0 * weakest.log10() - 0.5 { return :not_found(:below_row) }
+  is_above = F64(estimate.threshold) > 100.0 * strongest.log10() + 0.5
+  is_below = F64(estimate.threshold) < 100.0 * weakest.log10() - 0.5
+
+  for at in 1..tallies.size {
+    (stronger, weaker) = (row.strengths[at - 1], row.strengths[at])
+    if tallies[at - 1].tries() < 5 or tallies[at].tries() < 5 { continue }
+    if tallies[..at].any(tally => tally.tries() > 0 and thirds(tally) < 2.0) { continue }
+    if tallies[at..].any(tally => tally.tries() > 0 and thirds(tally) >= 2.0) { continue }
+    if weaker < fitted.threshold <= stronger and not is_above and not is_below { continue }
+
+    (low, high) = (max(thirds(tallies[at]), 1.0), thirds(tallies[at - 1]))
+    crossing = weaker * (stronger / weaker).pow((2.0 - low) / (high - low))
+
+    // A tie is rounded up.
+    threshold = nearest_two_digits(crossing * (1.0 + 1e-12), number => weaker < number <= stronger)
+      else continue
+    return found_at(threshold, fitted, weaker, stronger)
+  }
+
+  if is_above { return :not_found(:above_row) }
+  if is_below { return :not_found(:below_row) }
 
   inside = nearest_two_digits(fitted.threshold, number => {
     weakest <= number <= strongest and not is_clearly_unsmelled(number, row, tallies)
@@ -136,6 +155,9 @@ pub fn fitted_verdict(row: Row, tallies: [Tally]) -> Verdict {
   if inside is some(threshold) { return found_at(threshold, fitted, threshold, threshold) }
   :not_found(if fitted.threshold > strongest { :above_row } else { :below_row })
 }
+
+// Returns how many answers in three were right.
+fn thirds(tally: Tally) -> F64 { F64(3 * tally.right) / F64(tally.tries()) }
 
 fn is_clearly_unsmelled(strength: F64, row: Row, tallies: [Tally]) -> Bool {
   for bottle, tally in reverse tallies {

@@ -140,7 +140,7 @@ test "on any row, the threshold and its range are placed as in the plain model" 
   }
 
   // Some thresholds have to differ from the fit's for this to show much.
-  expect moved >= 10
+  expect moved >= 300
 }
 
 test "a sharp nose between any two bottles is seldom said to be outside the row" {

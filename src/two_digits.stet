@@ -3,7 +3,20 @@ import ./row { Strength }
 
 const per_decade = 90
 
-// Numbers them in order, so that -1 is 0.99, 0 is 1 and 1 is 1.1.
+// A result can fall exactly on a bottle, or halfway between two roundings: 0.1% and 0.4% combine to
+// a range that starts at 0.05%. This keeps the error in the logarithms from deciding such a tie.
+pub const log_error = 1e-11
+
+// Rounds a strength that's given by its base-10 logarithm. This doesn't go by way of a Level, since
+// rounding twice can change the second digit.
+pub fn from_log(log: F64) -> F64 {
+  exponent = log.floor().to_int() else panic("a strength's logarithm is finite")
+  digits = 10.0.pow(1.0 + log - F64(exponent) + log_error).round().to_int()
+    else panic("that's from 10 to 100")
+  F64.from_decimal(digits, exponent - 1)
+}
+
+// Counts the strengths of two digits in order, so that -1 is 0.99, 0 is 1 and 1 is 1.1.
 fn numbered(place: Int) -> F64 {
   F64.from_decimal(10 + place.floor_mod(per_decade), place.floor_div(per_decade) - 1)
 }
@@ -25,5 +38,13 @@ pub fn at_least(strength: Strength) -> F64 {
 
   var place = decade_start(strength)
   while not (numbered(place) >= strength) { place += 1 }
+  numbered(place)
+}
+
+pub fn above(strength: Strength) -> F64 {
+  claim result > strength
+
+  var place = decade_start(strength)
+  while not (numbered(place) > strength) { place += 1 }
   numbered(place)
 }

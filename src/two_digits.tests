@@ -7,8 +7,9 @@ test "a strength in two digits stays as it is, and any other goes to its neighbo
   for digits in 10..100 {
     (lower, upper) = (written(digits, exponent), written(digits + 1, exponent))
     for exact in [lower, upper] { expect at_most(exact) == exact and at_least(exact) == exact }
+    expect above(lower) == upper
     for between in [lower.nextafter(upper), (lower + upper) / 2.0, upper.nextafter(lower)] {
-      expect at_most(between) == lower and at_least(between) == upper
+      expect at_most(between) == lower and at_least(between) == upper and above(between) == upper
     }
   }
 }

@@ -3,7 +3,7 @@ import ./finding { Finding }
 import ./fit { Estimate, is_above_unsmelled }
 import ./guessing { beats_luck, lead_of, looks_like_guessing }
 import ./row { Row }
-import ./split { agrees_with_split }
+import ./split { Split, agrees_with_split }
 import ./staircase { Staircase }
 import ./tally { Tally }
 import ./two_digits
@@ -108,8 +108,18 @@ fn place(row: Row, tallies: [Tally], estimate: Estimate) -> Verdict {
   require tallies.size == row.strengths.size
 
   fitted = Finding.of(row, estimate)
-  if estimate.threshold > row.strongest_level() { return :not_found(:above_row) }
-  if estimate.threshold < row.weakest_level() { return :not_found(:below_row) }
+  is_above = estimate.threshold > row.strongest_level()
+  is_below = estimate.threshold < row.weakest_level()
+
+  // The fit's curves are too gentle for a sharp nose on a fine row, so a split overrules them.
+  if Split.of(row, tallies) is some(split) {
+    if is_above or is_below or not split.holds(fitted.threshold) {
+      return :found(fitted.reaching(split.weaker, split.stronger).moved_to(split.threshold))
+    }
+  }
+
+  if is_above { return :not_found(:above_row) }
+  if is_below { return :not_found(:below_row) }
 
   // Rounding can carry the threshold just past an end of the row.
   var threshold = fitted.threshold

@@ -39,7 +39,11 @@ test "one slip at the weakest bottle doesn't put the threshold in the row" {
 }
 
 test "beating luck, but smelling even the strongest bottles less than half of the time, finds nothing" {
-  expect verdict("+-".repeat(13) + "++-".repeat(8), Row.of([1.0, 0.9])) == :not_found(:above_row)
+  expect verdict("+-".repeat(15) + "+++-".repeat(5), Row.of([1.0, 0.9])) == :not_found(:above_row)
+
+  // 29 of 42 is just over two in three, so this sheet splits.
+  expect verdict("+-".repeat(13) + "++-".repeat(8), Row.of([1.0, 0.9]))
+    == :found(Finding { low: none, threshold: 0.99, high: none })
 }
 
 test "a test that's stopped by hand needs four turns" {
