@@ -1153,3 +1153,36 @@ test "nor is one between the two strongest above it" with scenarios {
     expect sniff.wait_for_exit(1s) == 0 and printed_threshold(sniff.stdout()) == threshold
   })
 }
+
+const twenty: List<Strength> = [
+  10.0, 5.0, 2.5, 1.25, 0.625, 0.312, 0.156, 0.0781, 0.0391, 0.0195, 0.00977, 0.00488, 0.00244,
+  0.00122, 0.00061, 0.000305, 0.000153, 0.0000763, 0.0000381, 0.0000191,
+]
+
+test "a good nose that runs out of rounds on a long row gets its threshold" with scenarios {
+  bottles = twenty.map(strength => "{strength}").join(" ")
+  with_tool(() => {
+    sniff = sit_with_answers(bottles, "+---+----+-++++----++-++++--++++--++++--++-++-++-+")
+    expect sniff.wait_for_exit(1s) == 0 and sniff.stdout().contains("over after 50 rounds")
+    expect 5.0 < printed_threshold(sniff.stdout()) < 10.0
+  })
+}
+
+test "one that's stopped nine ahead at the strong bottles was stopped too soon" with scenarios {
+  climb = "-".repeat(9) + "++-".repeat(4)
+  contents = recorded("2027-01-04", twenty, climb + "++-".repeat(3))
+    + recorded("2027-01-05", twenty, climb + "+")
+    + recorded("2027-01-06", twenty, climb)
+  with_tool(() => expect_report(contents, 1, """
+    Sitting 1, 2027-01-04, 30 rounds
+    Threshold not found: the test was stopped too soon.
+
+    Sitting 2, 2027-01-05, 22 rounds
+    Threshold not found: the test was stopped too soon.
+
+    Sitting 3, 2027-01-06, 21 rounds
+    Threshold not found: the answers look like guessing. Rest, or try stronger dilutions.
+
+    {too_few}
+    """))
+}
