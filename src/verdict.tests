@@ -138,3 +138,20 @@ test "answers that luck can't explain aren't called guessing, whatever was misse
     tried += 1
   }
 }
+
+test "if the test is stopped or runs out of rounds, odds of one in ten thousand are enough" {
+  set_time_limit(120s)
+  var rng = random.new(1), tried = 0
+  while tried < 1500 {
+    sitting = model.random_sitting(edit rng)
+    if sitting.failed_at_strongest() or (sitting.is_over() and sitting.rounds.size < 50) {
+      continue
+    }
+
+    cutoff = rng.below(sitting.bottles)
+    strong = sitting.rounds.filter(round => round.bottle <= cutoff)
+    if chance_by_luck(strong.count(round => round.is_right), strong.size) > 1e-4 { continue }
+    expect replay(sitting) != :not_found(:guessing)
+    tried += 1
+  }
+}
