@@ -59,9 +59,12 @@ fn lead(rounds: [Round]) -> Int {
   rounds.sum(round => if round.is_right { 1 } else { -1 })
 }
 
+fn Sitting.leads_at_strong_end(self, least: Int) -> Bool {
+  @rounds.any(cutoff => lead(@rounds.filter(round => round.bottle <= cutoff.bottle)) >= least)
+}
+
 fn Sitting.beats_luck(self) -> Bool {
-  lead(@rounds) >= 7
-    or @rounds.any(cutoff => lead(@rounds.filter(round => round.bottle <= cutoff.bottle)) >= 15)
+  lead(@rounds) >= 7 or @leads_at_strong_end(15) or (@rounds.size == 50 and @leads_at_strong_end(9))
 }
 
 pub fn Sitting.failed_at_strongest(self) -> Bool {
@@ -95,7 +98,7 @@ pub fn Sitting.is_over(self) -> Bool {
 pub fn Sitting.verdict(self) -> Verdict {
   if @has_given_out() { return :not_found(:gave_out) }
   if not @is_over() and @turns() < 4 { return :not_found(:stopped_too_soon) }
-  if not @is_over() and lead(@rounds) > 0 and not @beats_luck() {
+  if not @is_over() and (lead(@rounds) > 0 or @leads_at_strong_end(9)) and not @beats_luck() {
     return :not_found(:stopped_too_soon)
   }
 

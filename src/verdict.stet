@@ -1,7 +1,7 @@
 // Decides whether a test found a threshold.
 import ./finding { Finding }
 import ./fit { Estimate, is_above_unsmelled }
-import ./guessing { beats_luck, lead_of, looks_like_guessing }
+import ./guessing { beats_luck, has_final_lead, has_strong_lead, lead_of, looks_like_guessing }
 import ./row { Row }
 import ./split { Split, agrees_with_split }
 import ./staircase { Staircase }
@@ -67,7 +67,8 @@ pub fn judge(row: Row, stairs: Staircase) -> Verdict {
 
   // Good answers that had no chance to beat luck aren't called guessing. They may have been stopped
   // by hand, or have run out of weaker bottles.
-  claim if not stairs.is_over() and lead_of(tallies) > 0 and not beats_luck(tallies) {
+  spec is_ahead = lead_of(tallies) > 0 or has_strong_lead(tallies, 9)
+  claim if not stairs.is_over() and is_ahead and not beats_luck(tallies) {
     succeeds and result == :not_found(:stopped_too_soon)
   }
 
@@ -79,10 +80,10 @@ pub fn judge(row: Row, stairs: Staircase) -> Verdict {
   claim if succeeds and result is :not_found(reason) {
     match reason {
       :gave_out => stairs.lapses >= 3
-      :stopped_too_soon => not stairs.is_over()
-        and (stairs.turns < 4 or (lead_of(tallies) > 0 and not beats_luck(tallies)))
+      :stopped_too_soon =>
+        not stairs.is_over() and (stairs.turns < 4 or (is_ahead and not beats_luck(tallies)))
       :guessing => (not beats_luck(tallies) or tallies[0].missed >= tallies[0].right + 4)
-        and (stairs.is_over() or lead_of(tallies) <= 0)
+        and (stairs.is_over() or not is_ahead)
       :never_missed => any at, tally in tallies {
         tally.right > 0 and every other in at..tallies.size { tallies[other].missed == 0 }
       }
@@ -136,10 +137,12 @@ fn place(row: Row, tallies: [Tally], estimate: Estimate) -> Verdict {
   :found(fitted.moved_to(threshold))
 }
 
-// Answers that are more often right than not may only have needed more rounds to beat luck.
+// Answers that are more often right than not, or well ahead at the strong bottles, may only have
+// needed more rounds to beat luck.
 fn was_stopped_too_soon(stairs: Staircase) -> Bool {
   if stairs.is_over() { return false }
-  is_ahead = stairs.tallies.sum(tally => tally.right - tally.missed) > 0
+  is_ahead =
+    stairs.tallies.sum(tally => tally.right - tally.missed) > 0 or has_final_lead(stairs.tallies)
   stairs.turns < turns_for_early_stop or (is_ahead and looks_like_guessing(stairs.tallies))
 }
 
