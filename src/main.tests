@@ -1186,3 +1186,31 @@ test "one that's stopped nine ahead at the strong bottles was stopped too soon" 
     {too_few}
     """))
 }
+
+// Writes over part of the record, as an editor that saves in place does.
+fn write_over(at: Int, text: Str) {
+  main_host().run_function(() => io.open_to_write("r.txt").write_at(at, text))
+}
+
+// Types a line after the record was changed, which has to end the test and add nothing.
+fn expect_refused_after_edit(sniff: HostProcess, line: Str) {
+  edited = saved()
+  expect reply_to(sniff, line) == "" and saved() == edited
+  expect sniff.wait_for_exit(1s) == 2 and sniff.stderr().contains("r.txt")
+}
+
+test "an answer or a fix is refused after an edit that keeps the record's length" with scenarios {
+  line = each("a", "fix a")
+  with_tool(() => {
+    set_clock("2027-01-04T12:00:00Z")
+    sniff = start_command("--record r.txt 1 0.1 0.01")
+    (scented, _) = answer_with_letters(sniff, false)
+    expect screen(sniff).contains("Round 2")
+    write_over(saved().size - 2, scented)
+    expect_refused_after_edit(sniff, line)
+    expect saved() == "{opening}0.1 {scented} {scented}\n"
+
+    resumed = start_command("--resume r.txt")
+    expect screen(resumed).contains("Round 2") and instruction(resumed).1 == 0.1
+  })
+}
