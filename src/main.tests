@@ -1214,3 +1214,31 @@ test "an answer or a fix is refused after an edit that keeps the record's length
     expect screen(resumed).contains("Round 2") and instruction(resumed).1 == 0.1
   })
 }
+
+test "nothing is added to a record that was changed in any way, anywhere, at any point in a test"
+    with scenarios {
+  set_time_limit(120s)
+  with_tool(() => {
+    var rng = random.new(1)
+    for _ in 0..100 {
+      write_file("r.txt", "# a note\n".repeat([0, 1, 20_000][rng.below(3)]) + opening.trim_end())
+      sniff = start_command(if rng.chance(0.5) { "--record r.txt" } else { "--resume r.txt" })
+      rounds = rng.below(11)
+      for sign in steady[..rounds].bytes { _ = answer_with_letters(sniff, sign == '+') }
+      is_resting = screen(sniff).ends_with(rest_prompt)
+
+      contents = saved()
+      at = rng.below(contents.size)
+      match rng.below(5) {
+        0 => main_host().run_function(() => io.open_to_write("r.txt").resize(at))
+        1 => main_host()
+          .run_function(() => io.save("r.txt", "{contents[..at]}!{contents[at + 1..]}"))
+        2 => write_over(contents.size, "!")
+        else => write_over(at, "!")
+      }
+
+      is_fix = is_resting or (rounds > 0 and rng.chance(0.5))
+      expect_refused_after_edit(sniff, if is_fix { "fix a" } else { "a" })
+    }
+  })
+}
