@@ -32,6 +32,7 @@
 17. A fix never changes any pick but the last.
 18. A sitting's printed threshold is inside its row. If its sheet splits, it's above the weaker of
     the two bottles and at most the stronger, as long as a two-digit number is.
+19. Nothing is added to a record that was changed behind the test's back.
 
 ## Other rules
 - A row has at least two bottles and no two alike, each above 0% and at most 100%. They're numbered
@@ -72,8 +73,8 @@
   damage unless it's `fix` and one capital letter, in a sitting that has a round and isn't over.
 - Extra spaces, CR LF and a byte order mark don't damage a record. A note's # has to be the first
   thing on its line, and the rest can be in any encoding.
-- `--report` can read a record that a test is using. If something else, such as an editor, saves the
-  record during a test, the next answer can't be saved.
+- `--report` can read a record that a test is using. If the record is moved, removed or replaced
+  during a test, even by an exact copy, the next answer or fix is refused, as it is after an edit.
 - Part of a line that's left by a power cut is judged like any other line, and is never removed. If
   it's malformed, the record is refused until it's deleted by hand.
 - `--record` is refused if the machine's time zone is unknown, since the date could be wrong.

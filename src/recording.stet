@@ -6,8 +6,9 @@ import ./record { Round, Sitting }
 import ./row { Row }
 import ./blotter { Blotter }
 
-// Other tests are kept out of the record until this is dropped.
-pub type Recorder { log: io.Appender, lacks_line_end: Bool }
+// Other tests are kept out of the record until this is dropped. `contents` is what the record holds
+// if nothing else has changed it.
+pub type Recorder { log: io.Appender, contents: List<u8> }
 
 pub table Refusal | message: LogLine {
   in_use          | "another test is using that record"
@@ -57,8 +58,8 @@ fn open(path: Path) -> (Recorder, List<Sitting>) {
   }
 
   contents = log.file.read_all()
-  lacks_line_end = not contents.is_empty() and not contents.ends_with("\n")
-  (Recorder { log, lacks_line_end }, record.parse(contents))
+  sittings = record.parse(contents)
+  (Recorder { log, contents }, sittings)
 }
 
 pub fn Recorder.save(edit self, round: Round) {
@@ -84,16 +85,28 @@ pub fn Recorder.save_fix(edit self, pick: Blotter) {
 // record.
 fn Recorder.add_line(edit self, line: Str) {
   // The line is added on a line of its own, and the whole record is then on the disk.
-  spec start = if old @lacks_line_end { "\n" } else { "" }
+  spec start = if (old @contents).is_empty() or (old @contents).ends_with("\n") { "" } else { "\n" }
+  spec added = "{start}{line}\n".bytes
   claim if succeeds {
-    @log.added == old @log.added + "{start}{line}\n".bytes and not @lacks_line_end
+    @log.added == old @log.added + added and @contents == old @contents + added
   }
 
   claim if succeeds {
     io.Appender.sync returned _ and @log.synced_size == @log.size
   }
 
-  @log.add(if @lacks_line_end { "\n{line}\n" } else { "{line}\n" })
+  // Nothing is added unless the record has just been read, and is as this test left it.
+  claim before io.Appender.add(_, _) {
+    last io.File.read_all returned found and found == old @contents
+  }
+
+  // An edit can keep a file's size and its times, so every byte is compared. The appender notices
+  // a file that was moved or replaced.
+  if @log.file.read_all() != @contents { fail @log.file.error(:changed) }
+
+  is_at_line_start = @contents.is_empty() or @contents.ends_with("\n")
+  addition = if is_at_line_start { "{line}\n" } else { "\n{line}\n" }
+  @log.add(addition)
   @log.sync()
-  @lacks_line_end = false
+  @contents.extend(addition)
 }
