@@ -1242,3 +1242,59 @@ test "nothing is added to a record that was changed in any way, anywhere, at any
     }
   })
 }
+
+const repeats_first = "Not counted: it repeats sitting 1."
+
+test "a sitting that's pasted twice counts once" with scenarios {
+  with_tool(() => expect_report(recorded("2027-01-04", halves, steady).repeat(2), 1, """
+    Sitting 1, 2027-01-04, {steady_on_halves}
+
+    Sitting 2, 2027-01-04, {steady_on_halves}
+    {repeats_first}
+
+    {too_few}
+    """))
+}
+
+test "other blotters make another sitting, but a note or a fixed slip doesn't" with scenarios {
+  first = recorded("2027-01-04", halves, steady)
+  contents = first
+    + first.replace("B B", "C C")
+    + "# from the other notebook\n"
+    + first.replace("A A", "A B\nfix A")
+    + first
+  with_tool(() => expect_report(contents, 0, """
+    Sitting 1, 2027-01-04, {steady_on_halves}
+
+    Sitting 2, 2027-01-04, {steady_on_halves}
+
+    Sitting 3, 2027-01-04, {steady_on_halves}
+    {repeats_first}
+
+    Sitting 4, 2027-01-04, {steady_on_halves}
+    {repeats_first}
+
+    Combined threshold: 1.8% (from 2 of 4 sittings)
+    Plausible range: from 0.68% to 4.8% (about 9 chances in 10)
+
+    """))
+}
+
+test "short sittings that are alike all count" with scenarios {
+  first = recorded("2027-01-04", halves, steady)
+  contents =
+    first + first.replace("B B", "C C") + recorded("2027-01-05", [1.0, 0.1], "----").repeat(2)
+  with_tool(() => expect_report(contents, 1, """
+    Sitting 1, 2027-01-04, {steady_on_halves}
+
+    Sitting 2, 2027-01-04, {steady_on_halves}
+
+    Sitting 3, 2027-01-05, 4 rounds
+    Threshold not found: the answers look like guessing. Rest, or try stronger dilutions.
+
+    Sitting 4, 2027-01-05, 4 rounds
+    Threshold not found: the answers look like guessing. Rest, or try stronger dilutions.
+
+    {too_few}
+    """))
+}
