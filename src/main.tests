@@ -1298,3 +1298,52 @@ test "short sittings that are alike all count" with scenarios {
     {too_few}
     """))
 }
+
+// Makes up a sitting from few choices, so that two often differ in just one thing, or in nothing.
+fn similar_sitting(edit rng: random.Rng) -> Text {
+  date = ["2027-01-04", "2027-01-05"][rng.below(2)]
+  strengths: List<Strength> = [Strength(10.0 + F64(rng.below(2))), 5.0, 2.5, 1.25, 0.625]
+  answers = [steady, steady, steady[..9], steady[..10], "++-++-------"][rng.below(5)]
+  recorded(date, strengths, answers).replace("C A", ["C A", "C B", "B A"][rng.below(3)])
+}
+
+// Returns the same sitting, perhaps in other words.
+fn respelled(lines: Str, edit rng: random.Rng) -> Text {
+  match rng.below(4) {
+    0 => lines.replace("A A", "A B\nfix C\nfix A")
+    1 => lines.replace("2.5 ", "2.50  ")
+    2 => lines.replace("\n", "\r\n# a note\n")
+    else => lines
+  }
+}
+
+// Returns the end of a report, without the number of sittings.
+fn combined_part(shown: Str, sittings: Size) -> Text {
+  (shown.cut_text("Combined").1 else panic("no report")).replace(" of {sittings} sittings", "")
+}
+
+test "a report marks just the repeats, and combines as if they weren't there" with scenarios {
+  set_time_limit(120s)
+  with_tool(() => {
+    var rng = random.new(1)
+    for _ in 0..60 {
+      sittings = List.filled_by(2 + rng.below(40), _ => similar_sitting(edit rng))
+      contents = sittings.map(lines => respelled(lines, edit rng)).join("")
+      shown = run_on_record(contents, "--report r.txt").stdout
+      entries = shown.split_text("\n\n").list()
+
+      var originals = List<Text>()
+      for at, lines in sittings {
+        if lines.lines().size > 10 and sittings[..at].find(lines) is some(first) {
+          expect entries[at].ends_with("\nNot counted: it repeats sitting {first + 1}.")
+        } else {
+          expect not entries[at].contains("Not counted")
+          originals.push(lines)
+        }
+      }
+
+      expected = run_on_record(originals.join(""), "--report r.txt").stdout
+      expect combined_part(shown, sittings.size) == combined_part(expected, originals.size)
+    }
+  })
+}
