@@ -80,5 +80,6 @@
 - `--record` is refused if the machine's time zone is unknown, since the date could be wrong.
 - There's no limit on the sittings that are left out of combining. So a guesser can get around rule 15
   with more than about 40 sittings in one record, by stopping each one that starts to go badly.
+- A repeat is left out whatever its result was, and still counts in the 4 of "from 2 of 4 sittings".
 - An end of the combined range is compared with the bottles before it's rounded, as for one sitting.
   So 0.00998% is below a weakest bottle of 0.01%.

@@ -3,7 +3,7 @@ import ./row { Row }
 import ./two_digits { log_error }
 import ./verdict { Verdict }
 
-pub data Outcome { row: Row, verdict: Verdict }
+pub data Outcome { row: Row, verdict: Verdict, is_repeat: Bool = false }
 
 // The strengths are in percent, to two digits. An end of the range is none if it's past every
 // bottle of the sittings that found a threshold.
@@ -19,15 +19,18 @@ data LogFinding { threshold: F64, weakest: F64, strongest: F64 }
 
 pub fn combine(outcomes: [Outcome]) -> Combined? {
   // It takes two thresholds, from more than half of the sittings that aren't left out.
-  spec found = outcomes.count(outcome => outcome.verdict is :found(_))
-  spec left_out =
-    outcomes.count(outcome => outcome.verdict is :not_found(:stopped_too_soon | :gave_out))
+  spec found = outcomes.count(outcome => not outcome.is_repeat and outcome.verdict is :found(_))
+  spec left_out = outcomes.count(
+    outcome => outcome.is_repeat or outcome.verdict is :not_found(:stopped_too_soon | :gave_out)
+  )
   claim (result is not none) == (found >= 2 and 2 * found > outcomes.size - left_out)
   claim if result is some(combined) { combined.found == found }
 
   // Lucky days never outvote as many days of guessing.
   claim if result is not none {
-    found > outcomes.count(outcome => outcome.verdict is :not_found(:guessing))
+    found > outcomes.count(
+      outcome => not outcome.is_repeat and outcome.verdict is :not_found(:guessing)
+    )
   }
 
   proof counts_add_up(outcomes)
@@ -51,19 +54,24 @@ pub fn combine(outcomes: [Outcome]) -> Combined? {
 // No sitting is of two kinds.
 proof fn counts_add_up(outcomes: [Outcome]) {
   spec counted = outcomes.count(outcome => not outcome.is_left_out())
-  claim counted
-      + outcomes.count(outcome => outcome.verdict is :not_found(:stopped_too_soon | :gave_out))
-    == outcomes.size
-  claim outcomes.count(outcome => outcome.verdict is :found(_))
-      + outcomes.count(outcome => outcome.verdict is :not_found(:guessing))
+  claim counted + outcomes.count(
+    outcome => outcome.is_repeat or outcome.verdict is :not_found(:stopped_too_soon | :gave_out)
+  ) == outcomes.size
+  claim outcomes.count(outcome => not outcome.is_repeat and outcome.verdict is :found(_))
+      + outcomes.count(
+        outcome => not outcome.is_repeat and outcome.verdict is :not_found(:guessing)
+      )
     <= counted
 
   if outcomes.size > 0 { counts_add_up(outcomes[..outcomes.size - 1]) }
 }
 
-fn Outcome.is_left_out(self) -> Bool { @verdict is :not_found(:stopped_too_soon | :gave_out) }
+fn Outcome.is_left_out(self) -> Bool {
+  @is_repeat or @verdict is :not_found(:stopped_too_soon | :gave_out)
+}
 
 fn Outcome.finding(self) -> LogFinding? {
+  if @is_repeat { return none }
   :found(printed) = @verdict else return none
   LogFinding {
     threshold: printed.threshold.log10(),

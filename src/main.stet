@@ -13,6 +13,7 @@ import ./go_math { GoMath }
 import ./normal { BadScore }
 import ./record { Damage }
 import ./recording { Recorder, Refusal }
+import ./repeating { find_originals }
 import ./report
 import ./row { Row, Strength }
 import ./staircase { Staircase }
@@ -160,6 +161,11 @@ fn report_on(path: Path) -> Bool {
     last record.parse returned sittings and are_as_judged(outcomes, sittings)
   }
 
+  // Just those that were found to repeat another are marked to be left out.
+  claim before combine(outcomes) {
+    last find_originals returned originals and are_marked(outcomes, originals)
+  }
+
   claim if succeeds {
     last combine returned combined and result == (combined is not none)
   }
@@ -170,13 +176,16 @@ fn report_on(path: Path) -> Bool {
   claim before io.write_stdout(_) { record.parse returned _ }
 
   sittings = record.parse(io.read(path))
+  originals = find_originals(sittings)
   var outcomes = List<Outcome>()
   for index, sitting in sittings {
     invariant are_as_judged(outcomes, sittings[..index])
+    invariant are_marked(outcomes, originals[..index])
 
     outcome = judge(sitting.row, sitting.stairs)
-    io.write_stdout(report.entry(index + 1, sitting, outcome))
-    outcomes.push(Outcome { row: sitting.row, verdict: outcome })
+    original = originals[index]
+    io.write_stdout(report.entry(index, sitting, outcome, original))
+    outcomes.push(Outcome { row: sitting.row, verdict: outcome, is_repeat: original is not none })
   }
 
   combined = combine(outcomes)
@@ -190,6 +199,11 @@ spec fn are_as_judged(outcomes: [Outcome], sittings: [record.Sitting]) -> Bool {
     and every at, outcome in outcomes {
       identical(outcome.row, sittings[at].row) and judge.calls[at].result == outcome.verdict
     }
+}
+
+spec fn are_marked(outcomes: [Outcome], originals: [Int?]) -> Bool {
+  outcomes.size == originals.size
+    and every at, outcome in outcomes { outcome.is_repeat == (originals[at] is not none) }
 }
 
 // Does what the command line asks, and returns whether a threshold was found.

@@ -11,9 +11,15 @@ import ./staircase { Staircase }
 import ./trial { Trial }
 
 // A sitting as its rounds have left it.
-pub type Sitting { pub readonly date: Date, pub readonly row: Row, pub readonly stairs: Staircase }
+pub type Sitting {
+  pub readonly date: Date,
+  pub readonly row: Row,
+  pub readonly stairs: Staircase,
+  pub readonly letters: List<Letters> = [],  // each round's, after its fixes
+}
   claim @stairs.tallies.size == @row.strengths.size
 
+pub data Letters { scented: Blotter, pick: Blotter }
 pub data Round { strength: Strength, scented: Blotter, pick: Blotter }
 
 pub table Flaw    | message: LogLine {
@@ -107,6 +113,7 @@ fn Sitting.replay(edit self, round: Round) {
   if @stairs.is_over() { fail Flaw.after_end }
   if round.strength != @row.strengths[@stairs.bottle] { fail Flaw.wrong_strength }
   @stairs.record(@row, round.pick == round.scented)
+  @letters.push(Letters { scented: round.scented, pick: round.pick })
 }
 
 fn Sitting.fix(edit self, trial: Trial, pick: Blotter) {
@@ -120,6 +127,7 @@ fn Sitting.fix(edit self, trial: Trial, pick: Blotter) {
 
   if @stairs.is_over() { fail Flaw.fix_after_end }
   @stairs = trial.score(@row, pick)
+  @letters[trial.start.rounds].pick = pick
 }
 
 fn parse_sitting(words: [[u8]]) -> Sitting? {

@@ -73,10 +73,16 @@ fn plausible_range(low: F64?, high: F64?) -> Text {
   "Plausible range: from {start} to {end} (about 9 chances in 10)"
 }
 
-// Returns one sitting's part of the report on a record.
-pub fn entry(number: Int, sitting: Sitting, verdict: Verdict) -> Text {
+// Returns one sitting's part of the report on a record. `original` is the index of the first
+// sitting that it repeats.
+pub fn entry(index: Int, sitting: Sitting, verdict: Verdict, original: Int?) -> Text {
   rounds = sitting.stairs.rounds.with_noun("round", "rounds")
-  "Sitting {number}, {sitting.date}, {rounds}\n{conclusion(verdict)}\n"
+  note: Text = match original {
+    some(first) => "Not counted: it repeats sitting {first + 1}.\n"
+    none => ""
+  }
+
+  "Sitting {index + 1}, {sitting.date}, {rounds}\n{conclusion(verdict)}{note}\n"
 }
 
 pub fn combined_conclusion(outcome: Combined?, sittings: Size) -> Text {

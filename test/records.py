@@ -78,16 +78,38 @@ def keeps_any_number_of_fixes():
 
 
 def copes_with_years_of_sittings():
-    sitting = "sitting 2027-01-04 10 5 2.5 1.25 0.625\n" + "1.25 A B\n".join(["2.5 C C\n" * 2] * 6)
-    contents = sitting * 1000 + "# " + "a long note " * 1_000_000
+    rounds = "1.25 A B\n".join(["2.5 C C\n" * 2] * 6)
+    days = [datetime.date(2024, 1, 1) + datetime.timedelta(day) for day in range(1000)]
+    sittings = "".join(f"sitting {day} 10 5 2.5 1.25 0.625\n{rounds}" for day in days)
+    contents = sittings * 2 + "# " + "a long note " * 1_000_000
     record = Path("long.txt")
     record.write_text(contents)
 
     assert run("--record", record).returncode == 1
-    assert run("--resume", record).stdout.startswith("Resuming sitting 1001 after 0 rounds.\n")
+    assert run("--resume", record).stdout.startswith("Resuming sitting 2001 after 0 rounds.\n")
     report = run("--report", record)
-    assert report.returncode == 0 and "1.8% (from 1000 of 1001 sittings)" in report.stdout
+    assert report.returncode == 0 and "1.8% (from 1000 of 2001 sittings)" in report.stdout
+    assert re.findall(r"repeats sitting (\d+)", report.stdout) == [str(n + 1) for n in range(1000)]
     assert record.read_text().startswith(contents + "\nsitting ")
+
+
+def notices_one_letter_far_back():
+    record = Path("edited.txt")
+    record.write_text("# a note\n" * 1_000_000)
+    with start("--record", record) as sniff:
+        answer(sniff, True)
+        next_round(sniff)
+
+        # This edit keeps the file's length, and even its time.
+        before = record.stat()
+        with record.open("r+b") as file:
+            file.seek(9 * 400_000 + 2)
+            file.write(b"A")
+        os.utime(record, ns=(before.st_atime_ns, before.st_mtime_ns))
+
+        edited = record.read_bytes()
+        sniff.communicate("A\n", timeout=60)
+        assert sniff.returncode == 2 and record.read_bytes() == edited
 
 
 # A script that's run in the background ignores Ctrl-C, and would pass that on to the program.
@@ -97,3 +119,4 @@ resumes_after(signal.SIGINT)
 resumes_after(signal.SIGKILL)
 keeps_any_number_of_fixes()
 copes_with_years_of_sittings()
+notices_one_letter_far_back()
