@@ -13,11 +13,11 @@ pub spec fn Finding.is_in_its_range(self) -> Bool {
 
 pub fn Finding.of(row: Row, estimate: Estimate) -> Finding {
   // Each number is the estimate's own, and an end is left open just if it's past the row.
-  claim result.threshold == rounded_strength(estimate.threshold)
+  claim identical(result.threshold, rounded_strength(estimate.threshold))
   claim (result.low is none) == (estimate.low < row.weakest_level())
   claim (result.high is none) == (estimate.high > row.strongest_level())
-  claim if result.low is some(low) { low == rounded_strength(estimate.low) }
-  claim if result.high is some(high) { high == rounded_strength(estimate.high) }
+  claim if result.low is some(low) { identical(low, rounded_strength(estimate.low)) }
+  claim if result.high is some(high) { identical(high, rounded_strength(estimate.high)) }
 
   is_open_below = estimate.low < row.weakest_level()
   is_open_above = estimate.high > row.strongest_level()
@@ -30,10 +30,12 @@ pub fn Finding.of(row: Row, estimate: Estimate) -> Finding {
 
 // Gives another threshold, and stretches the range to hold it if need be.
 pub fn Finding.moved_to(self, threshold: F64) -> Finding {
+  claim threshold.is_nan() or result.is_in_its_range()
+
   Finding {
-    low: @low.map(low => min(low, threshold)),
+    low: @low.map(low => if low <= threshold { low } else { threshold }),
     threshold,
-    high: @high.map(high => max(high, threshold)),
+    high: @high.map(high => if high >= threshold { high } else { threshold }),
   }
 }
 

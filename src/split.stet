@@ -14,6 +14,13 @@ pub fn Split.holds(self, strength: F64) -> Bool { @weaker < strength <= @stronge
 pub fn Split.of(row: Row, tallies: [Tally]) -> Split? {
   require tallies.size == row.strengths.size
 
+  claim (result is not none) == has_split(row, tallies)
+  claim if result is some(split) {
+    split.holds(split.threshold) and every strength: F64 {
+      split.holds(strength) == agrees_with_split(strength, row, tallies)
+    }
+  }
+
   bottle = try stronger_bottle(tallies)
   (stronger, weaker) = (row.strengths[bottle], row.strengths[bottle + 1])
   highest = two_digits.at_most(stronger)
@@ -58,13 +65,22 @@ pub spec fn splits_below(bottle: Int, tallies: [Tally]) -> Bool {
     }
 }
 
-// If the sheet splits, the strength is above the weaker bottle and at most the stronger, unless no
-// number of two digits is.
+// A split is ignored unless a number of two digits fits in it.
+spec fn is_usable_split(bottle: Int, row: Row, tallies: [Tally]) -> Bool {
+  tallies.size == row.strengths.size
+    and splits_below(bottle, tallies)
+    and two_digits.at_most(row.strengths[bottle]) > row.strengths[bottle + 1]
+}
+
+pub spec fn has_split(row: Row, tallies: [Tally]) -> Bool {
+  any bottle in 0..tallies.size { is_usable_split(bottle, row, tallies) }
+}
+
+// If the sheet splits, the strength is above the weaker bottle and at most the stronger.
 pub spec fn agrees_with_split(strength: F64, row: Row, tallies: [Tally]) -> Bool {
-  every bottle in 0..row.strengths.size - 1 {
-    (stronger, weaker) = (row.strengths[bottle], row.strengths[bottle + 1])
-    if splits_below(bottle, tallies) and two_digits.at_most(stronger) > weaker {
-      weaker < strength <= stronger
+  every bottle in 0..tallies.size {
+    if is_usable_split(bottle, row, tallies) {
+      row.strengths[bottle + 1] < strength <= row.strengths[bottle]
     }
   }
 }

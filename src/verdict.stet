@@ -3,7 +3,7 @@ import ./finding { Finding }
 import ./fit { Estimate, is_above_unsmelled }
 import ./guessing { beats_luck, has_final_lead, has_strong_lead, lead_of, looks_like_guessing }
 import ./row { Row }
-import ./split { Split, agrees_with_split }
+import ./split { Split, agrees_with_split, has_split }
 import ./staircase { Staircase }
 import ./tally { Tally }
 import ./two_digits
@@ -57,12 +57,10 @@ pub fn judge(row: Row, stairs: Staircase) -> Verdict {
   // Nor is one that has given out, and that's then the reason, whatever else is true.
   claim if stairs.lapses >= 3 { succeeds and result == :not_found(:gave_out) }
 
-  // The threshold is the fit's, for these answers.
+  // A threshold, in the row or past it, comes from placing the fit's estimate for these answers.
   claim before fit.estimate(fitted_row, fitted) { identical(fitted_row, row) and fitted == tallies }
-  claim if succeeds and result is :found(finding) {
-    last fit.estimate returned fitted
-      and row.weakest_level() <= fitted.threshold <= row.strongest_level()
-      and finding == Finding.of(row, fitted)
+  claim if succeeds and result is :found(_) | :not_found(:above_row | :below_row) {
+    last fit.estimate returned fitted and identical(result, place(row, tallies, fitted))
   }
 
   // Good answers that had no chance to beat luck aren't called guessing. They may have been stopped
@@ -87,8 +85,7 @@ pub fn judge(row: Row, stairs: Staircase) -> Verdict {
       :never_missed => any at, tally in tallies {
         tally.right > 0 and every other in at..tallies.size { tallies[other].missed == 0 }
       }
-      :above_row => last fit.estimate returned fitted and fitted.threshold > row.strongest_level()
-      :below_row => last fit.estimate returned fitted and fitted.threshold < row.weakest_level()
+      :above_row | :below_row => not has_split(row, tallies)
     }
   }
 
@@ -107,6 +104,36 @@ pub fn judge(row: Row, stairs: Staircase) -> Verdict {
 // Gives the fit's estimate its place in the row, or says which end it's past.
 fn place(row: Row, tallies: [Tally], estimate: Estimate) -> Verdict {
   require tallies.size == row.strengths.size
+
+  // An estimate that's in the row and agrees with the sheet is given as it is, range and all.
+  spec printed = Finding.of(row, estimate)
+  spec is_in_row = row.weakest_level() <= estimate.threshold <= row.strongest_level()
+    and row.weakest() <= printed.threshold <= row.strongest()
+  claim if is_in_row and agrees_with_split(printed.threshold, row, tallies) {
+    result is :found(finding)
+      and finding.threshold == printed.threshold
+      and if printed.is_in_its_range() { finding == printed }
+  }
+
+  // Wherever it's moved to, it keeps every rule for a threshold.
+  claim if result is :found(finding) {
+    finding.is_in_its_range() and row.weakest() <= finding.threshold <= row.strongest()
+  }
+
+  claim if result is :found(finding) { agrees_with_split(finding.threshold, row, tallies) }
+  claim if result is :found(finding) and is_above_unsmelled(printed.threshold, row, tallies) {
+    is_above_unsmelled(finding.threshold, row, tallies)
+  }
+
+  // It's only said to be past an end if it is, before or after it's rounded, and there's no split.
+  claim if result is :not_found(reason) {
+    not has_split(row, tallies) and match reason {
+      :above_row =>
+        estimate.threshold > row.strongest_level() or printed.threshold > row.strongest()
+      :below_row => estimate.threshold < row.weakest_level() or printed.threshold < row.weakest()
+      else => false
+    }
+  }
 
   fitted = Finding.of(row, estimate)
   is_above = estimate.threshold > row.strongest_level()
