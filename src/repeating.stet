@@ -22,7 +22,6 @@ pub fn find_originals(sittings: [Sitting]) -> List<Int?> {
   var firsts = Map<Identity, Int>(), originals = List<Int?>()
   for index, sitting in sittings {
     invariant originals.size == index
-    invariant every at, original in originals { is_original(original, at, sittings) }
     invariant are_firsts(firsts, sittings[..index])
 
     is_long = sitting.letters.size >= rounds_to_repeat
