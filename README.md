@@ -35,8 +35,9 @@ that can't be used or failed input or output, and 3 if a normal score from Go fa
 `--report`, it's the combined threshold that counts. A crash, as when Go's process is killed, exits
 with 101.
 
-Keep a row to about 20 bottles. On a longer one, the test can run out of rounds on its way to a
-threshold that's near an end.
+Keep a row to about 20 bottles. On a long row, the test can still run out of rounds on its way to a
+threshold that's near an end. A good simulated nose near the strong end was called a guesser in 1
+of 100 tests on 12 bottles, in 5 on 20, and in 22 on 30.
 
 ## Fixing a mistyped pick
 Type `fix C` to correct the last pick to C, where a pick is asked for or during a rest:
@@ -65,7 +66,11 @@ overrides the pick before it. Blank lines, and lines that start with #, are for 
     fix C
 
 Each answer or fix is on the disk before anything more is shown, so `--resume` can go on after q,
-Ctrl-C or a power cut. Only one test can use a record at a time, so add your notes between tests.
+Ctrl-C or a power cut. Only one test can use a record at a time.
+
+Add your notes between tests. If anything else changes the record during one, the next answer or fix
+is refused with exit code 2, and nothing is added. `--resume` goes on from the record as it then
+stands. An edit at the very moment of saving can go unnoticed.
 
 A record is refused if it has a malformed line, or a round or a fix that the test wouldn't have
 taken. The error names the line, and the program never mends it. A power cut in the very moment of
@@ -78,6 +83,10 @@ A report gives each sitting's result, and ends like this:
 
 **This range is too hopeful for a sharp nose on a coarse row.** Every sitting then lands at about
 the same place between two bottles, so they agree with each other without being right.
+
+A sitting of ten rounds or more repeats an earlier one if it has the same date, row and rounds, after
+fixes. Its result is followed by a line such as `Not counted: it repeats sitting 1.`, and it's left
+out of combining. A partial copy of a sitting still counts.
 
 ## How it works
 - **The staircase** starts in the middle of the row. Two right answers in a row go one bottle weaker,
@@ -99,20 +108,31 @@ the same place between two bottles, so they agree with each other without being 
   no weaker bottle has more right answers than misses. The threshold is then raised, if need be, to
   halfway from it to the next stronger bottle, as 2% is from 1% to 4%. The range reaches at least up
   to that stronger bottle, and may still start below the one that wasn't smelled.
+- **A score sheet splits** between two neighboring bottles if each was given five times or more,
+  every bottle given from the stronger up scored at least two in three, and every one from the
+  weaker down scored less. The printed threshold is then above the weaker, and at most the stronger.
+  If the fit falls elsewhere, or outside the row, the threshold is where a straight line between the
+  two scores crosses two in three, on the logarithmic scale, and the range reaches both bottles. A
+  score under one in three counts as one in three. A split is ignored if no two-digit number fits in
+  it. A sheet with no split can still mislead when bottles are close, so look at its scores too.
+- **A threshold that rounds out of the row** becomes the nearest two-digit number inside it. If
+  there's none, or it's at or below a bottle that clearly wasn't smelled, it's said to be past that
+  end.
 - **The threshold isn't found** if the answers look like guessing, if the weakest bottle that was
-  given was never missed, or if the fit puts it outside the row. Answers look like guessing if they
-  don't beat luck, or if the test failed at the strongest bottle.
+  given was never missed, or if the sheet has no split and the fit puts it outside the row. Answers
+  look like guessing if they don't beat luck, or if the test failed at the strongest bottle.
 - **Good answers that are cut short** get another reason than guessing. A test that's stopped by
-  hand was stopped too soon if it has more right answers than misses but doesn't beat luck, or if it
-  hasn't changed direction four times. One that ends on six in a row at the row's weakest bottle, and
-  never missed it, says that the weakest bottle was never missed.
+  hand was stopped too soon if it hasn't changed direction four times. So was one that doesn't beat
+  luck, but has more right answers than misses or the lead of nine below. One that ends on six in a
+  row at the row's weakest bottle, and never missed it, says that the weakest was never missed.
 - **Answers beat luck** if the right ones are seven ahead of the misses, or fifteen ahead counting
-  only some bottle and all the stronger ones. Under 1 in 100 guessers ever manage either.
+  only some bottle and all the stronger ones. Once all 50 rounds are played, nine ahead there is
+  enough. Under 1 in 100 guessers ever manage any of these, though only just on a very long row.
 - **Combining** needs at least two thresholds, and from more than half of the sittings, leaving out
-  those that were stopped too soon or where the nose gave out. The combined threshold is at the mean
-  of the base-10 logarithms of the n thresholds, as they were printed. The range reaches 2s/√n to
-  each side, or 0.2 if that's more, where s is their sample standard deviation, or 0.3 if that's
-  more. All the rules above go sitting by sitting.
+  repeats, and those that were stopped too soon or where the nose gave out. The combined threshold
+  is at the mean of the base-10 logarithms of the n thresholds, as they were printed. The range
+  reaches 2s/√n to each side, or 0.2 if that's more, where s is their sample standard deviation, or
+  0.3 if that's more. All the rules above go sitting by sitting.
 
 ## What's proved
 These say what a run does as long as it doesn't crash. That it doesn't is only tested. So is that
@@ -134,13 +154,18 @@ every pick or fix that you type is taken: the proofs say what happens once one i
 - **A nose that has given out,** by the rule above, gets no other round, rest or threshold, and is
   told why. No other nose is told that. Which bottles are ten times as strong is only tested.
 - **A threshold is only found** if the answers beat luck by one of the two leads above, the test
-  didn't fail at the strongest bottle, and the weakest bottle that was given was missed. It's the
-  fit's own estimate, and lies in its plausible range.
-- **The reason for finding none** follows the rules above. But "below the weakest bottle" and "above
-  the strongest bottle" only say where the fit's estimate fell, and that can be wrong when bottles
-  are close together, so look at the score sheet too. A test that's stopped by hand with more right
-  answers than misses isn't called guessing. Nor is one that ends on six in a row at the row's
-  weakest bottle and never missed it.
+  didn't fail at the strongest bottle, and the weakest bottle that was given was missed.
+- **A sitting's printed threshold** is inside its row and its printed range, and between the two
+  bottles where its sheet splits. If the fit's estimate is in the row, and once it's rounded is still
+  there and agrees with any split, it's that. Finding the two-digit numbers next to a bottle, and so
+  whether one fits in a split, is only tested. So are the straight line, and how far a range is
+  stretched.
+- **The reason for finding none** follows the rules above. "Below the weakest bottle" and "above the
+  strongest bottle" are never said of a sheet that splits, and only if the fit's estimate fell there,
+  before or after rounding. That it's brought back into the row where it can be is only tested. A
+  test that's stopped by hand with more right answers than misses, or nine ahead at the strong
+  bottles, isn't called guessing. Nor is one that ends on six in a row at the row's weakest bottle
+  and never missed it.
 - **A sitting's threshold is stronger than every bottle that clearly wasn't smelled in it,** even
   once it's rounded to two digits. How much stronger is only tested.
 - **The result that's printed** is the score sheet and the verdict for all the rounds that were
@@ -155,6 +180,9 @@ every pick or fix that you type is taken: the proofs say what happens once one i
   with the strength and the blotter that were shown and the pick that was typed. So is each fix. If
   that fails, nothing more goes to standard output. The program only writes to a file by adding at
   its end. How a line is spelled, and that it reads back the same, is only tested.
+- **A line is only added** once the whole record has been read again, and matches the test's own
+  copy, which each added line then joins. That the copy starts as the record did, and that a moved or
+  replaced file is noticed, is only tested.
 - **A round that's read back** is accepted just if the test would have called for it, and then
   counts once, on the same staircase as at the bench. A resumed test takes up the last sitting that
   was read, just as its rounds left it, and the 50 rounds and the rests count those too. Reading the
@@ -164,6 +192,9 @@ every pick or fix that you type is taken: the proofs say what happens once one i
   enough sittings found one by the rule above and the report ran to its end. Those always outnumber
   the ones that looked like guessing. The combined numbers, and what a report prints, are only
   tested.
+- **A repeat** is found just if a sitting has ten rounds or more, and the date, row and letters that
+  were read for an earlier one. The first such sitting is the one that's found, and a repeat counts
+  neither for nor against a combined threshold. Reading the letters, after fixes, is only tested.
 
 ## What's checked at run time
 Each score from Go has to lie between its neighbors in the program's table, or there's no estimate.
@@ -175,7 +206,7 @@ code, which runs in a sandbox.
 - That the fit is accurate, and usually finds a threshold that's in the row. For simulated noses on
   three different rows, the range held the true threshold in 86 to 98 of 100 tests, and the estimate
   was within a factor of two on average. The range is too hopeful for a very vague nose, and held
-  only 70 of 100 for one that goes from nothing to certain with no gray area. It hasn't been tried
+  only 73 of 100 for one that goes from nothing to certain with no gray area. It hasn't been tried
   on real ones.
 - That a perfect score doesn't wreck the estimate. At every length from 1 to 50, one that's above
   the range left the threshold inside it, for 40 sets of other answers. Simulated noses that made
@@ -190,8 +221,10 @@ code, which runs in a sandbox.
 - That under 1 in 100 simulated noses that give out after 12 to 20 rounds are told ten times their
   fresh threshold or more.
 - That answers which a guesser would match less than once in ten million, at some bottle and all the
-  stronger ones, aren't called guessing unless the test failed at the strongest bottle.
-- That a threshold outside the row isn't reported, since that rests on the strengths' logarithms.
+  stronger ones, aren't called guessing unless the test failed at the strongest bottle. Once in ten
+  thousand is enough if the test was stopped by hand, or ran out of rounds.
+- That thresholds and ranges on random, uneven rows are placed as the plain model says, and that at
+  most 5 in 100 sharp noses between two of five bottles are said to be outside the row.
 - That a record keeps what it had, and every answer that the screen moved on from, through simulated
   kills, power cuts and disk failures, and that two tests never use it at once.
 - That sittings which are interrupted and resumed, or read back, get the plain model's result. So do

@@ -125,3 +125,7 @@ unusual input. The ones that could hurt most come first.
 - 12,000 sittings that were stopped by hand after 12 to 25 rounds. The ranges held 94 or 95 of 100.
 - Steady noses that just guess in up to one round in ten were told that they'd given out in at most
   1.3 of 100 tests, on five rows.
+
+## Since these reviews
+The ticket "Five faults in results and records" mended the three bugs. It also dealt with the pasted
+sitting, the good nose on a row of 20, and the wording of rule 12. The other gaps stand.
