@@ -162,6 +162,10 @@ fn report_on(path: Path) -> Bool {
   }
 
   // Just those that were found to repeat another are marked to be left out.
+  claim before find_originals(searched) {
+    last record.parse returned sittings and identical(searched, sittings[..])
+  }
+
   claim before combine(outcomes) {
     last find_originals returned originals and are_marked(outcomes, originals)
   }
