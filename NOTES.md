@@ -1,38 +1,30 @@
 # Notes
 
-## Open questions
-- **What if the nearest two-digit number inside the row is one that clearly wasn't smelled?** With
-  only 1.25% and 1.2%, missing all of 1.2% rounds to 1.3%. Bringing that into the row, as the ticket
-  asks, would give 1.2% and break rule 12. So it's reported as above the strongest bottle.
-
 ## Rules that must always hold
 1. Nobody can predict the scented blotter from earlier rounds.
 2. Only repeated right answers lead to a weaker sample, and a miss leads to a stronger one, as long
    as the row has one.
 3. I'm never given a threshold when my answers look like guessing, or when I never missed the weakest
    bottle. That's the weakest one that I was given, even if only once. Fewer than 1 in 100 guessers
-   get a threshold.
+   get a threshold, from one sitting or combined.
 4. A perfect score at one strength never wrecks my estimate.
 5. No normal score from Go is used unless it lies between its neighbors in the program's own table.
 6. The threshold lies inside its plausible range, and that range usually holds my true threshold.
-7. The test ends, and my nose gets its rests on the way.
-8. My answer counts for the bottle that the assistant was told to use.
-9. The result that's printed, and the exit code, come from all the rounds that I played.
+7. The test ends, and my nose gets its rests on the way. Once it has given out, I'm given no other
+   round, and no threshold.
+8. My answer counts for the bottle that the assistant was told to use, and a fix never changes any
+   pick but the last.
+9. The score sheet, the result and the exit code come from all the rounds that I played. Whether
+   picks were fixed, or the sitting was resumed or read back, they're the same as if the final picks
+   had been typed in one go.
 10. Answers that luck can't explain at the strong bottles aren't called guessing because of what I
     missed at weaker ones.
-11. I'm never given a threshold, or another round, once my nose has given out.
-12. My threshold, as it's printed, is never at or below a bottle that I clearly couldn't smell.
-    This goes sitting by sitting, so a combined threshold may be.
-13. With a record, no answer is lost once the screen has moved on, and nothing that's already in my
-    record is ever changed.
-14. A sitting that's resumed or read back gets the same result as the same answers given in one go.
-15. Fewer than 1 in 100 guessers get a combined threshold.
-16. A test with fixed picks gets the same score sheet and result as if those letters had been typed
-    the first time.
-17. A fix never changes any pick but the last.
-18. A sitting's printed threshold is inside its row. If its sheet splits, it's above the weaker of
-    the two bottles and at most the stronger, as long as a two-digit number is.
-19. Nothing is added to a record that was changed behind the test's back.
+11. A sitting's printed threshold is inside its row, and above every bottle that I clearly couldn't
+    smell. If it can't be both, that bottle wins, and it's said to be above the strongest bottle. If
+    its sheet splits, it's above the weaker of the two bottles and at most the stronger, as long as a
+    two-digit number is. None of this binds a combined threshold.
+12. With a record, no answer is lost once the screen has moved on. Nothing that's already in it is
+    ever changed, and nothing is added once it has been changed behind the test's back.
 
 ## Other rules
 - A row has at least two bottles and no two alike, each above 0% and at most 100%. They're numbered
@@ -61,8 +53,7 @@
 - A nose that gives out has one count of misses for the whole test. A miss adds to it if it's at ten
   times the strength of any bottle that was shown by then.
 - Six in a row at the weakest bottle, if it was missed earlier and the answers haven't beaten luck,
-  is still said to look like guessing.
-- Nothing is saved without `--record` or `--resume`.
+  is said to look like guessing.
 - A sitting is in the record before its briefing is shown, so one that's stopped at once has 0
   rounds. A resumed one keeps its date.
 - Rests aren't recorded. A sitting that's resumed after 10, 20, 30 or 40 rounds begins with a whole
@@ -78,7 +69,7 @@
 - Part of a line that's left by a power cut is judged like any other line, and is never removed. If
   it's malformed, the record is refused until it's deleted by hand.
 - `--record` is refused if the machine's time zone is unknown, since the date could be wrong.
-- There's no limit on the sittings that are left out of combining. So a guesser can get around rule 15
+- There's no limit on the sittings that are left out of combining. So a guesser can get around rule 3
   with more than about 40 sittings in one record, by stopping each one that starts to go badly.
 - A repeat is left out whatever its result was, and still counts in the 4 of "from 2 of 4 sittings".
 - An end of the combined range is compared with the bottles before it's rounded, as for one sitting.
