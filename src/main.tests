@@ -28,16 +28,43 @@ fn instruction(sniff: HostProcess) -> (Text, F64) {
   (letter, strength)
 }
 
-// Answers for a perfumer who is right down to this strength, and wrong below it.
-fn answer(sniff: HostProcess, weakest_smelled: F64) {
+// A round that has been answered. `plain` is one of the two letters that weren't scented.
+data Answered { strength: F64, scented: Text, plain: Text, pick: Text }
+
+// Returns the line that a record should get for the round.
+fn Answered.line(self) -> Text { "{@strength} {@scented} {@pick}\n" }
+
+// Answers the round on the screen. The pick is typed in lower case, which a record mustn't keep.
+fn answer(sniff: HostProcess, is_right: Bool) -> Answered {
   (scented, strength) = instruction(sniff)
-  wrong = if scented == "A" { "B" } else { "A" }
-  sniff.type_text(if strength >= weakest_smelled { "{scented}\n" } else { "{wrong}\n" })
+  plain: Text = if scented == "A" { "B" } else { "A" }
+  pick = if is_right { scented } else { plain }
+  sniff.type_text("{pick.lower_ascii()}\n")
+  Answered { strength, scented, plain, pick }
 }
 
+// Gives answers such as "++-", where + is right and - is a miss, for as long as the test goes on.
+fn give_answers(sniff: HostProcess, answers: Str) {
+  for sign in answers.bytes {
+    if screen(sniff).contains("The test is over") { break }
+    _ = answer(sniff, is_right: sign == '+')
+  }
+}
+
+// Starts a test that has no rests, and gives such answers.
+fn sit_with_answers(arguments: Str, answers: Str) -> HostProcess {
+  sniff = start_command("--rest 0s {arguments}")
+  give_answers(sniff, answers)
+  sniff
+}
+
+// Sits a whole test for a perfumer who is right down to this strength, and wrong below it.
 fn sit(arguments: Str, weakest_smelled: F64) -> HostProcess {
   sniff = start_command("--rest 0s {arguments}")
-  while not screen(sniff).contains("The test is over") { answer(sniff, weakest_smelled) }
+  while not screen(sniff).contains("The test is over") {
+    _ = answer(sniff, is_right: instruction(sniff).1 >= weakest_smelled)
+  }
+
   sniff
 }
 
@@ -68,17 +95,6 @@ test "a sure nose that's near the top of a long row isn't told that it's guessin
     sniff = sit(halvings.join(" "), 2.5)
     expect sniff.wait_for_exit(1s) == 0 and sniff.stdout().contains("Threshold: 1.")
   })
-}
-
-// Gives answers such as "++-", where + is right and - is a miss, for as long as the test goes on.
-fn sit_with_answers(arguments: Str, answers: Str) -> HostProcess {
-  sniff = start_command("--rest 0s {arguments}")
-  for sign in answers.bytes {
-    if screen(sniff).contains("The test is over") { break }
-    answer(sniff, if sign == '+' { 0.0 } else { 100.0 })
-  }
-
-  sniff
 }
 
 const gave_out = "Threshold not found: the nose seems to have given out. Test again another day.\n"
@@ -208,9 +224,9 @@ test "each round on the screen, the result and the exit code are the plain model
 }
 
 test "a nose that smells everything, or nothing, gets no threshold" with scenarios {
-  (weakest_smelled, reason) = each((0.0, "never missed"), (100.0, "look like guessing"))
+  (sign, reason) = each(("+", "never missed"), ("-", "look like guessing"))
   with_tool(() => {
-    sniff = sit("", weakest_smelled)
+    sniff = sit_with_answers("", sign.repeat(50))
     expect sniff.wait_for_exit(1s) == 1
     expect sniff.stdout().contains("Threshold not found") and sniff.stdout().contains(reason)
   })
@@ -252,20 +268,19 @@ test "the end of the input stops the test, as q does" with scenarios {
   })
 }
 
-// Starts a test, and answers its first ten rounds.
-fn sit_until_rest(arguments: Str) -> HostProcess {
+// Starts a test and gives ten answers, which have to bring the first rest. Returns the tenth too.
+fn sit_until_rest(arguments: Str, answers: Str = "++-++-++-+") -> (HostProcess, Answered) {
   sniff = start_command(arguments)
-  for _ in 0..10 {
-    expect not screen(sniff).contains("Time to rest")
-    answer(sniff, 0.1)
-  }
-
-  sniff
+  give_answers(sniff, answers[..9])
+  expect not screen(sniff).contains("Time to rest")
+  tenth = answer(sniff, is_right: answers[9] == '+')
+  expect screen(sniff).ends_with(rest_prompt)
+  (sniff, tenth)
 }
 
 test "a rest can't be cut short, and what's typed during it isn't taken for a pick" with scenarios {
   with_tool(() => {
-    sniff = sit_until_rest("")
+    (sniff, _) = sit_until_rest("")
     expect screen(sniff).contains("Time to rest for 2 minutes")
     _ = tasks.sleep(119s)
     sniff.type_text("a\nb\n")
@@ -280,7 +295,7 @@ test "a rest can't be cut short, and what's typed during it isn't taken for a pi
 
 test "the test can be stopped during a rest" with scenarios {
   with_tool(() => {
-    sniff = sit_until_rest("--rest 45s")
+    (sniff, _) = sit_until_rest("--rest 45s")
     expect screen(sniff).contains("Time to rest for 45 seconds")
     if each(true, false) { sniff.type_text("q\n") } else { sniff.close_input() }
     expect sniff.wait_for_exit(1s) == 1 and not sniff.stdout().contains("Round 11")
@@ -291,7 +306,7 @@ test "the longest test rests after every ten rounds, but not after the last" wit
   with_tool(() => {
     sniff = start_command("--rest 1s")
     for round in 1..=50 {
-      answer(sniff, if round % 2 == 1 { 0.0 } else { 100.0 })
+      _ = answer(sniff, is_right: round % 2 == 1)
       expect screen(sniff).count("Time to rest") == min(round / 10, 4)
       if round % 10 == 0 and round < 50 {
         _ = tasks.sleep(1s)
@@ -305,16 +320,10 @@ test "the longest test rests after every ten rounds, but not after the last" wit
 
 test "a nose that gives out just as a rest is due isn't kept waiting" with scenarios {
   with_tool(() => {
-    sniff = start_command("--rest 1s")
-    for played, sign in "++-++-++++++--------".bytes {
-      if played == 10 {
-        _ = tasks.sleep(2s)
-        sniff.type_text("\n")
-      }
-
-      answer(sniff, if sign == '+' { 0.0 } else { 100.0 })
-    }
-
+    (sniff, _) = sit_until_rest("--rest 1s", "++-++-++++")
+    _ = tasks.sleep(2s)
+    sniff.type_text("\n")
+    give_answers(sniff, "++--------")
     expect sniff.wait_for_exit(1s) == 1 and sniff.stdout().count("Time to rest") == 1
     expect sniff.stdout().contains("over after 20 rounds") and sniff.stdout().ends_with(gave_out)
   })
@@ -355,11 +364,13 @@ const halves: List<Strength> = [10.0, 5.0, 2.5, 1.25, 0.625]
 const tenths: List<Strength> = [1.0, 0.1, 0.01]
 const steady = "++-++-++-++-++-++"
 
-const steady_on_halves = """
-  17 rounds
-  Threshold: 1.8% (smelled half of the time, not counting lucky guesses)
-  Plausible range: from below the weakest bottle to 2.5% (about 9 chances in 10)
-  """
+// Returns the two lines that give a sitting's threshold, with no line break at the end.
+fn finding_lines(threshold: Str, range: Str) -> Text {
+  "Threshold: {threshold} (smelled half of the time, not counting lucky guesses)\n"
+    + "Plausible range: from {range} (about 9 chances in 10)"
+}
+
+const steady_on_halves = "17 rounds\n{finding_lines("1.8%", "below the weakest bottle to 2.5%")}"
 
 const too_few = "Combined threshold not found: too few sittings found one.\n"
 
@@ -392,8 +403,7 @@ test "a report gives each sitting's result, and combines those that found one" w
   contents = "# Iso E Super in ethanol\n\n{sittings.join("\n# another sitting\n")}"
   with_tool(() => expect_report(contents.trim_end(), 0, """
     Sitting 1, 2027-01-04, 19 rounds
-    Threshold: 0.017% (smelled half of the time, not counting lucky guesses)
-    Plausible range: from 0.0032% to 0.03% (about 9 chances in 10)
+    {finding_lines("0.017%", "0.0032% to 0.03%")}
 
     Sitting 2, 2027-01-04, 14 rounds
     Threshold not found: the nose seems to have given out. Test again another day.
@@ -405,8 +415,7 @@ test "a report gives each sitting's result, and combines those that found one" w
     Threshold not found: the answers look like guessing. Rest, or try stronger dilutions.
 
     Sitting 5, 2027-01-06, 24 rounds
-    Threshold: 0.046% (smelled half of the time, not counting lucky guesses)
-    Plausible range: from 0.017% to 0.093% (about 9 chances in 10)
+    {finding_lines("0.046%", "0.017% to 0.093%")}
 
     Combined threshold: 0.028% (from 2 of 5 sittings)
     Plausible range: from 0.01% to 0.076% (about 9 chances in 10)
@@ -420,14 +429,12 @@ test "sittings on different rows are combined" with scenarios {
     + recorded("2027-01-02", tenths, steady)
   with_tool(() => expect_report(contents, 0, """
     Sitting 1, 2026-12-30, 26 rounds
-    Threshold: 0.017% (smelled half of the time, not counting lucky guesses)
-    Plausible range: from below the weakest bottle to 0.063% (about 9 chances in 10)
+    {finding_lines("0.017%", "below the weakest bottle to 0.063%")}
 
     Sitting 2, 2026-12-31, {steady_on_halves}
 
     Sitting 3, 2027-01-02, 17 rounds
-    Threshold: 0.032% (smelled half of the time, not counting lucky guesses)
-    Plausible range: from below the weakest bottle to 0.1% (about 9 chances in 10)
+    {finding_lines("0.032%", "below the weakest bottle to 0.1%")}
 
     Combined threshold: 0.099% (from 3 of 3 sittings)
     Plausible range: from below the weakest bottle to 1.8% (about 9 chances in 10)
@@ -519,14 +526,6 @@ fn set_clock(moment: Str) {
   scenarios.move_clock((time.parse(moment) else panic("that's no time")) - Clock.now())
 }
 
-// Gives one answer, and returns the line that the record should get for it.
-fn answer_for_record(sniff: HostProcess, is_right: Bool) -> Text {
-  (scented, strength) = instruction(sniff)
-  pick: Text = if is_right { scented } else if scented == "A" { "B" } else { "A" }
-  sniff.type_text("{pick.lower_ascii()}\n")
-  "{strength} {scented} {pick}\n"
-}
-
 const opening = "sitting 2027-01-04 1 0.1 0.01\n"
 
 test "a new record has the sitting and its answered rounds after Ctrl-C, and can be resumed"
@@ -534,7 +533,7 @@ test "a new record has the sitting and its answered rounds after Ctrl-C, and can
   with_tool(() => {
     set_clock("2027-01-04T12:00:00Z")
     sniff = start_command("--record r.txt 0.01 1 0.1")
-    rounds = answer_for_record(sniff, true) + answer_for_record(sniff, false)
+    rounds = answer(sniff, is_right: true).line() + answer(sniff, is_right: false).line()
     sniff.type_text("d\n")
     expect screen(sniff).contains("Round 3")
     sniff.signal(:int)
@@ -544,7 +543,7 @@ test "a new record has the sitting and its answered rounds after Ctrl-C, and can
     resumed = start_command("--resume r.txt")
     expect screen(resumed).starts_with("Resuming sitting 1 after 2 rounds.\nKeep this screen")
     expect screen(resumed).contains("Round 3") and instruction(resumed).1 == 1.0
-    third = answer_for_record(resumed, true)
+    third = answer(resumed, is_right: true).line()
     resumed.type_text("q\n")
     expect resumed.wait_for_exit(1s) == 1 and resumed.stdout().contains("stopped after 3 rounds")
     expect saved() == opening + rounds + third
@@ -587,11 +586,11 @@ test "an answer that can't be saved ends the test, and leaves no part of its lin
   is_full = each(true, false)
   with_tool(() => {
     sniff = start_command("--record r.txt")
-    answer(sniff, 0.0)
+    give_answers(sniff, "+")
     (shown, contents) = (screen(sniff), saved())
     main_host()
       .edit_disk(disk => if is_full { disk.free_bytes = 3 } else { disk.failing_syncs = 1 })
-    answer(sniff, 0.0)
+    give_answers(sniff, "+")
     expect sniff.wait_for_exit(1s) == 2 and sniff.stderr().contains("r.txt")
     expect sniff.stdout() == shown and saved() == contents
   })
@@ -608,7 +607,7 @@ test "so does one whose record was saved by an editor, or removed" with scenario
       scenarios.remove_file("r.txt")
     }
 
-    answer(sniff, 0.0)
+    give_answers(sniff, "+")
     expect sniff.wait_for_exit(1s) == 2 and sniff.stdout() == shown
     expect read_file("r.txt") == edited
   })
@@ -619,7 +618,7 @@ test "a record that's in use can be reported on, but takes no other test" with s
   with_tool(() => {
     write_file("r.txt", opening)
     sniff = start_command("{option} r.txt")
-    answer(sniff, 0.0)
+    give_answers(sniff, "+")
     expect screen(sniff).contains("Round 2")
     contents = saved()
     expect is_refusal(run_command("--record ./r.txt", input: "a\n"), "another test is using")
@@ -775,7 +774,7 @@ fn play_in_parts(sitting: Sitting, edit rng: random.Rng) -> HostProcess {
     (scented, _) = instruction(sniff)
     expect sniff.stdout()
       .contains("Round {played + 1}: dip {scented} in bottle {round.bottle + 1} ")
-    _ = answer_for_record(sniff, round.is_right)
+    _ = answer(sniff, round.is_right)
   }
 
   if not sitting.is_over() { sniff.type_text("q\n") }
@@ -806,14 +805,6 @@ fn reply_to(sniff: HostProcess, line: Str) -> Text {
   screen(sniff)[seen..]
 }
 
-// Answers the round on the screen, and returns its scented letter and a plain one.
-fn answer_with_letters(sniff: HostProcess, is_right: Bool) -> (Text, Text) {
-  (scented, _) = instruction(sniff)
-  plain: Text = if scented == "A" { "B" } else { "A" }
-  sniff.type_text(if is_right { "{scented}\n" } else { "{plain}\n" })
-  (scented, plain)
-}
-
 const pick_prompt = "Which did the perfumer pick? "
 
 // Fixes a round's pick, which has to be confirmed and lead to the next round at this strength.
@@ -826,10 +817,10 @@ fn expect_fix(sniff: HostProcess, round: Int, letter: Str, strength: F64) {
 test "a miss that's fixed counts as right, and the next round is shown again" with scenarios {
   with_tool(() => {
     sniff = start_command("1 0.1 0.01")
-    (scented, _) = answer_with_letters(sniff, false)
+    scented = answer(sniff, is_right: false).scented
     expect instruction(sniff).1 == 1.0
     expect_fix(sniff, 1, scented, 0.1)
-    answer(sniff, 0.0)
+    give_answers(sniff, "+")
     expect screen(sniff).contains("Round 3: dip") and instruction(sniff).1 == 0.01
     expect reply_to(sniff, "q") == """
 
@@ -849,7 +840,7 @@ test "a miss that's fixed counts as right, and the next round is shown again" wi
 test "a fix can end the test, and then stands" with scenarios {
   with_tool(() => {
     sniff = sit_with_answers("1 0.1", "---")
-    (scented, plain) = answer_with_letters(sniff, true)
+    Answered { scented, plain, .. } = answer(sniff, is_right: true)
     expect screen(sniff).contains("Round 5: dip")
     expect reply_to(sniff, "  FIX   {plain.lower_ascii()} \nfix {scented}") == """
       Round 4's pick is now {plain}.
@@ -871,7 +862,7 @@ test "a pick can be fixed again and again, and the next round is drawn afresh ea
     with scenarios {
   with_tool(() => {
     sniff = sit_with_answers("1 0.1 0.01", "+")
-    (scented, plain) = answer_with_letters(sniff, true)
+    Answered { scented, plain, .. } = answer(sniff, is_right: true)
     expect instruction(sniff).1 == 0.01
     expect_fix(sniff, 2, plain, 1.0)
 
@@ -910,7 +901,7 @@ test "a fix is added to the record, and still holds after a power cut" with scen
   with_tool(() => {
     write_file("r.txt", opening)
     sniff = start_command("--resume r.txt")
-    (scented, plain) = answer_with_letters(sniff, false)
+    Answered { scented, plain, .. } = answer(sniff, is_right: false)
     expect_fix(sniff, 1, scented, 0.1)
     scenarios.power_loss()
     expect saved() == "{opening}0.1 {scented} {plain}\nfix {scented}\n"
@@ -935,18 +926,9 @@ test "a fix that can't be saved ends the test, and isn't confirmed" with scenari
 
 const rest_prompt = "Press Enter when the rest is over. "
 
-// Gives nine such answers and then a right one. Returns the tenth round's letters too.
-fn sit_ten_rounds(arguments: Str, answers: Str) -> (HostProcess, Text, Text) {
-  sniff = start_command(arguments)
-  for sign in answers.bytes { _ = answer_with_letters(sniff, sign == '+') }
-  (scented, plain) = answer_with_letters(sniff, true)
-  expect screen(sniff).ends_with(rest_prompt)
-  (sniff, scented, plain)
-}
-
 test "a fix doesn't shorten a rest, start it again or bring it back" with scenarios {
   with_tool(() => {
-    (sniff, scented, plain) = sit_ten_rounds("1 0.1 0.01", "++-++-++-")
+    (sniff, Answered { scented, plain, .. }) = sit_until_rest("1 0.1 0.01")
     _ = tasks.sleep(90s)
     expect reply_to(sniff, "fix {plain}") == "Round 10's pick is now {plain}.\n{rest_prompt}"
     expect reply_to(sniff, "") == "Not yet: 30 seconds to go.\n{rest_prompt}"
@@ -961,7 +943,7 @@ test "a fix doesn't shorten a rest, start it again or bring it back" with scenar
 
 test "a fix that ends the test doesn't wait for the rest" with scenarios {
   with_tool(() => {
-    (sniff, _, plain) = sit_ten_rounds("1 0.1", "+-+-+----")
+    (sniff, Answered { plain, .. }) = sit_until_rest("1 0.1", "+-+-+----+")
     expect reply_to(sniff, "fix {plain}")
       .starts_with("Round 10's pick is now {plain}.\n\nThe test is over after 10 rounds.\n")
     expect sniff.wait_for_exit(1s) == 1 and sniff.stdout().contains("3 of 10")
@@ -1022,8 +1004,7 @@ test "a fix with no pick to fix leaves the rest's time, and the threshold" with 
          9  0.001%    1 of 4
         10  0.0003%
 
-    Threshold: 0.0016% (smelled half of the time, not counting lucky guesses)
-    Plausible range: from 0.00044% to 0.0043% (about 9 chances in 10)
+    {finding_lines("0.0016%", "0.00044% to 0.0043%")}
 
     """
   with_tool(() => {
@@ -1101,16 +1082,12 @@ test "a test with fixed picks gets the model's rounds, rests and result, and rea
   })
 }
 
-fn finding_lines(threshold: Str, range: Str) -> Text {
-  "Threshold: {threshold} (smelled half of the time, not counting lucky guesses)\n"
-    + "Plausible range: from {range} (about 9 chances in 10)\n"
-}
-
 test "a threshold isn't rounded out of the row" with scenarios {
   contents = recorded("2027-01-04", [5.0, 1.0, 0.2, 0.04, 0.008], "++++++-++-+++++-+++-++++++-+-++")
   with_tool(() => expect_report(contents, 1, """
     Sitting 1, 2027-01-04, 31 rounds
     {finding_lines("0.008%", "below the weakest bottle to 0.02%")}
+
     {too_few}
     """))
 }
@@ -1123,10 +1100,13 @@ test "one lucky guess doesn't take the threshold from between two bottles" with 
   with_tool(() => expect_report(contents, 0, """
     Sitting 1, 2027-01-04, 18 rounds
     {finding_lines("3.5%", "below the weakest bottle to 5%")}
+
     Sitting 2, 2027-01-05, 18 rounds
     {finding_lines("4.5%", "below the weakest bottle to 5%")}
+
     Sitting 3, 2027-01-06, 18 rounds
     {finding_lines("1.8%", "below the weakest bottle to 2.5%")}
+
     Combined threshold: 3% (from 3 of 3 sittings)
     Plausible range: from 1.4% to 6.8% (about 9 chances in 10)
 
@@ -1138,6 +1118,7 @@ test "a threshold between the two weakest bottles isn't below the row" with scen
   with_tool(() => expect_report(contents, 1, """
     Sitting 1, 2027-01-04, 31 rounds
     {finding_lines("0.00041%", "below the weakest bottle to 0.001%")}
+
     {too_few}
     """))
 }
@@ -1204,7 +1185,7 @@ test "an answer or a fix is refused after an edit that keeps the record's length
   with_tool(() => {
     set_clock("2027-01-04T12:00:00Z")
     sniff = start_command("--record r.txt 1 0.1 0.01")
-    (scented, _) = answer_with_letters(sniff, false)
+    scented = answer(sniff, is_right: false).scented
     expect screen(sniff).contains("Round 2")
     write_over(saved().size - 2, scented)
     expect_refused_after_edit(sniff, line)
@@ -1224,7 +1205,7 @@ test "nothing is added to a record that was changed in any way, anywhere, at any
       write_file("r.txt", "# a note\n".repeat([0, 1, 20_000][rng.below(3)]) + opening.trim_end())
       sniff = start_command(if rng.chance(0.5) { "--record r.txt" } else { "--resume r.txt" })
       rounds = rng.below(11)
-      for sign in steady[..rounds].bytes { _ = answer_with_letters(sniff, sign == '+') }
+      give_answers(sniff, steady[..rounds])
       is_resting = screen(sniff).ends_with(rest_prompt)
 
       contents = saved()
