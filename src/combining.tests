@@ -25,12 +25,12 @@ test "sittings that agree still get a range, however many there are" {
     == Combined { found: count, low, threshold: 1.0, high }
 }
 
-test "it takes two thresholds" {
+test "combining takes two thresholds" {
   expect combine([]) is none and combine([found(1.0)]) is none
   expect combine([found(1.0), not_found(each(Reason.all))]) is none
 }
 
-test "they have to come from more than half of the sittings" {
+test "combining takes thresholds from more than half of the sittings" {
   other = not_found(each(Reason.guessing, :never_missed, :above_row, :below_row))
   expect combine([found(1.0), other, found(1.0)]) is not none
   expect combine([found(1.0), other, found(1.0), other]) is none
@@ -43,7 +43,7 @@ test "sittings that were stopped too soon, or where the nose gave out, have no s
     == Combined { found: 2, low: none, threshold: 1.0, high: none }
 }
 
-test "an end has a number if any row that found a threshold reaches it" {
+test "an end of the combined range has a number if any row that found a threshold reaches it" {
   narrow = found(1.0, Row.of([2.0, 0.5]))
   expect combine([narrow, found(1.0, Row.of([2.0, 0.3])), not_found(:guessing)])
     == Combined { found: 2, low: 0.38, threshold: 1.0, high: none }
@@ -51,7 +51,7 @@ test "an end has a number if any row that found a threshold reaches it" {
     == Combined { found: 2, low: none, threshold: 1.0, high: 2.7 }
 }
 
-test "an end that's exactly at a bottle isn't past it" {
+test "an end of the combined range that's exactly at a bottle isn't past it" {
   exponent = each(-300, -7, -3, -2, -1, 0)
   [low, lesser, middle, greater, high] = [5, 10, 20, 40, 80].map(
     digits => F64.from_decimal(digits, exponent)
@@ -61,12 +61,12 @@ test "an end that's exactly at a bottle isn't past it" {
     == Combined { found: 2, low, threshold: middle, high }
 }
 
-test "an end that's exactly halfway between two roundings goes up" {
+test "an end of the combined range that's exactly halfway between two roundings goes up" {
   expect combine([found(0.25), found(1.0)])
     == Combined { found: 2, low: 0.13, threshold: 0.5, high: 2.0 }
 }
 
-test "the threshold is inside its range, and never outside the sittings' own" (seed: u64) {
+test "a combined threshold is inside its range, and never outside the sittings' own" (seed: u64) {
   var rng = random.new(seed)
   row = Row.of([100.0, 5e-324])
   width = [1, 10, 300, 32_532][rng.below(4)]

@@ -110,7 +110,7 @@ test "a jump from no right answers to all puts the threshold between the two bot
   expect -152 < found.threshold < -100
 }
 
-test "it does so on a fine row too, however long the two runs are" {
+test "on any step, a jump from five misses or more to all right has the threshold in between" {
   row = Row.of([each(1.3, 1.5, 2.0, 3.0, 10.0, 100.0), 1.0])
   for misses in 5..=16 {
     found = estimate(row, [Tally { right: 2 * misses + 2 }, Tally { missed: misses }])
@@ -181,7 +181,7 @@ test "any answers at all give an estimate" (first: (u8, Bool), others: List<(u8,
   expect -452 <= found.low and found.high <= 200
 }
 
-test "so does the longest run of one answer at one bottle" {
+test "the longest run of one answer at one bottle gives an estimate on that side of it" {
   var tallies = List.filled(10, Tally {})
   tallies[4] = Tally { right: 50 }
   expect fitted(tallies).high < -100

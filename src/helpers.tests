@@ -8,6 +8,11 @@ pub fn after(answers: Str, row: Row = Row.standard()) -> Staircase {
   stairs
 }
 
+// Returns the strength that's read from a text such as "25e-3".
+pub fn written(digits: Int, exponent: Int) -> Strength {
+  Strength("{digits}e{exponent}".to_float() else panic("not a number"))
+}
+
 // Returns the percentage that the perfumer reads.
 pub fn printed_threshold(screen: Str) -> F64 {
   (screen.cut_text("Threshold: ").1 else "").cut('%').0.to_float() else panic("no threshold")

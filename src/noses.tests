@@ -215,7 +215,7 @@ test "fewer than 1 in 100 guessers are given a threshold" {
   expect count_found(Nose { threshold: 99.0, spread: 0.5 }, 5000) < 50
 }
 
-test "nor do more than that ever seem to beat luck, on any row, even for a round" {
+test "fewer than 1 in 100 guessers ever seem to beat luck, on any row, even for a round" {
   set_time_limit(120s)
   row = row_of_steps(2.0, each(2, 10, 30, 100))
   var rng = random.new(1), lucky = 0
@@ -289,7 +289,7 @@ test "the combined range holds the usual threshold of a nose that varies twofold
   expect count_held(Row.standard(), 0.5, 0.3, each(2, 3, 5, 12)) >= 85
 }
 
-test "it's too hopeful for a sharp nose on a coarse row, as README.md says" {
+test "the combined range is too hopeful for a sharp nose on a coarse row, as README.md says" {
   set_time_limit(120s)
   expect count_held(row_of_steps(10.0, 6), 0.0, 0.0, 12) < 70
 }

@@ -1,11 +1,12 @@
 import random
+import ./helpers { written }
 
 test "bottles are lined up from the strongest, in whatever order they come" {
   expect Row.of([0.1, 100.0, 2.5]).strengths == [100.0, 2.5, 0.1]
   expect Row.of(Row.standard().strengths).strengths == Row.standard().strengths
 }
 
-test "so is a row of any length, and its levels fall with its strengths" (seed: u64) {
+test "a row of any length is lined up, and its levels fall with its strengths" (seed: u64) {
   var rng = random.new(seed)
   for size in [2, 3, 12, 13, 21, 64, 300] {
     lined_up = List.filled_by(size, at => Strength(100.0 / 1.1.powi(at)))
@@ -28,10 +29,6 @@ test "a row needs two bottles, and no two alike" {
   expect Row.of([]) fails :too_short
   expect Row.of([1.0]) fails :too_short
   expect Row.of([1.0, 0.1, 1.0]) fails :repeated
-}
-
-fn written(digits: Int, exponent: Int) -> Strength {
-  Strength("{digits}e{exponent}".to_float() else panic("not a number"))
 }
 
 test "exactly ten times as strong counts as tenfold, and one less in the 15th digit doesn't" {

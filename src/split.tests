@@ -7,7 +7,7 @@ test "a split needs two neighbors that were each given five times" {
   expect stronger_bottle([scored(5, 5), Tally {}, scored(0, 5)]) is none
 }
 
-test "one bottle on the wrong side of two in three spoils it, however seldom it was given" {
+test "one bottle on the wrong side of two in three spoils a split, however seldom it was given" {
   expect stronger_bottle([scored(2, 3), scored(4, 6), scored(0, 5), scored(1, 2)]) == 1
   expect stronger_bottle([scored(1, 2), scored(6, 6), scored(0, 5)]) is none
   expect stronger_bottle([scored(6, 6), scored(0, 5), scored(1, 1)]) is none

@@ -1,6 +1,6 @@
 import ./helpers { after }
 
-test "it takes two right answers in a row at a bottle to go weaker, and one miss to go stronger" {
+test "the staircase goes weaker after two right answers in a row, and stronger after one miss" {
   expect after("").bottle == 4
   expect after("+").bottle == 4
   expect after("++").bottle == 5
@@ -9,7 +9,7 @@ test "it takes two right answers in a row at a bottle to go weaker, and one miss
   expect after("+-+").bottle == 3
 }
 
-test "it stays at the ends of the row" {
+test "the staircase never steps past an end of the row" {
   expect after("-------").bottle == 0
   expect after("-------++").bottle == 1
   expect after("+".repeat(15)).bottle == 9

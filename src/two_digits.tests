@@ -1,6 +1,4 @@
-fn written(digits: Int, exponent: Int) -> Strength {
-  Strength("{digits}e{exponent}".to_float() else panic("not a number"))
-}
+import ./helpers { written }
 
 test "a strength in two digits stays as it is, and any other goes to its neighbor on that side" {
   exponent = each(-322, -300, -24, -5, -4, -3, -2, -1, 0)
@@ -14,6 +12,6 @@ test "a strength in two digits stays as it is, and any other goes to its neighbo
   }
 }
 
-test "so does the smallest strength that can be written" {
+test "the smallest strength that can be written is rounded to itself" {
   expect at_most(5e-324) == 5e-324 and at_least(5e-324) == 5e-324
 }

@@ -63,12 +63,12 @@ test "a threshold that rounds out of the row is brought back in, and its range h
   expect placed_at(10, [1.25, 0.5]) == :found(Finding { low: 1.2, threshold: 1.2, high: 1.3 })
 }
 
-test "it's past that end if the row has no number of two digits" {
+test "a threshold that rounds out of a row with no number of two digits is past that end" {
   expect placed_at(9, [1.24, 1.21]) == :not_found(:below_row)
   expect placed_at(10, [1.29, 1.26]) == :not_found(:above_row)
 }
 
-test "nor is it brought back onto a bottle that clearly wasn't smelled" {
+test "a threshold that rounds out of the row isn't brought back onto an unsmelled bottle" {
   expect verdict("++-++-++-++-++-++", Row.of([1.25, 1.2])) == :not_found(:above_row)
 }
 
@@ -139,7 +139,7 @@ test "answers that luck can't explain aren't called guessing, whatever was misse
   }
 }
 
-test "if the test is stopped or runs out of rounds, odds of one in ten thousand are enough" {
+test "a test that's stopped or runs out of rounds isn't called guessing against 10,000 to 1" {
   set_time_limit(120s)
   var rng = random.new(1), tried = 0
   while tried < 1500 {

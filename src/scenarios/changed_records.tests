@@ -21,7 +21,7 @@ test "a damaged record is refused" with scenarios {
   })
 }
 
-test "so does one whose record was saved by an editor, or removed" with scenarios {
+test "an answer is refused after the record was saved by an editor, or removed" with scenarios {
   edited: Text? = each("# Hedione\n", none)
   with_tool(() => {
     sniff = start_command("--record r.txt")

@@ -23,7 +23,7 @@ test "a reply that isn't a letter counts for nothing, and the round stays as it 
   })
 }
 
-test "nor does a reply that only begins with a letter, or with q" with scenarios {
+test "a reply that only begins with a letter, or with q, counts for nothing" with scenarios {
   stray = each("aa", "b b", "c.", "qa", "quit")
   with_tool(() => {
     stopped = run_command("", input: "{stray}\n")

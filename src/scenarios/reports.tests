@@ -154,7 +154,8 @@ test "a threshold between the two weakest bottles isn't below the row" with scen
     """))
 }
 
-test "one that's stopped nine ahead at the strong bottles was stopped too soon" with scenarios {
+test "a sitting that's stopped nine ahead at the strong bottles was stopped too soon"
+    with scenarios {
   climb = "-".repeat(9) + "++-".repeat(4)
   contents = recorded("2027-01-04", twenty, climb + "++-".repeat(3))
     + recorded("2027-01-05", twenty, climb + "+")

@@ -35,7 +35,7 @@ test "the threshold lies between a bottle that was always picked and one that ne
   })
 }
 
-test "nor is one between the two strongest above it" with scenarios {
+test "a threshold between the two strongest bottles isn't above the row" with scenarios {
   (bottles, answers, threshold) = each(
     ("10 9 8 7 6 5 4 3 2 1", "---+-++-+++-+++--++--+-+-++-+++-++-++", 9.7),
     ("1.25 0.625 0.3125 0.156", "+-++-++---++-+--+++-++-+++-+--+++", 1.1),
@@ -107,7 +107,7 @@ test "a nose that gives out ends the test, and gets a score sheet but no thresho
   })
 }
 
-test "misses don't end it if no bottle was shown, or they're short of ten times as strong"
+test "misses don't end a test if no bottle was shown, or they're short of ten times as strong"
     with scenarios {
   (bottles, answers) = each(("", "+++++-------"), ("0.69 0.07 0.007", "+++-+++-++-----"))
   with_tool(() => {
