@@ -13,6 +13,8 @@ test "a damaged record is refused" with scenarios {
     ("# Hedione\nsitting 2027-01-04 1 0.1 0.01\n0.1 B B\n0.01 C C\n", "line 4"),
     ("sitting 2027-01-04 1 0.1\n1 A B\n1 C A\n1 C B\n1 B A\n\n1 A A\n", "line 7"),
     ("sitting 2027-01-04 1 0.1\n1 A\nsitting 2027-01-05 1 0.1", "line 2"),
+    ("sitting 2027-01-04 1 0.1\n1 A B\n1 C A\n1 C B\n1 B A\nfix B\n", "line 6"),
+    ("sitting 2024-02-29 1 0.1\nsitting 2026-02-29 1 0.1\n", "line 2"),
   )
 
   arguments = each("--report r.txt", "--resume r.txt", "--record r.txt 1 0.1 0.01")

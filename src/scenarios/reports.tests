@@ -101,6 +101,16 @@ test "twelve sittings that agree get the narrowest range" with scenarios {
     """))
 }
 
+test "a single threshold isn't combined, and an editor's habits don't change it" with scenarios {
+  lines = recorded("2027-01-04", tenths, steady).replace("\n0.1 ", "\n0.10  ")
+  with_tool(() => expect_report("\u{feff}# Hedione\n\n{lines}".replace("\n", "\r\n"), 1, """
+    Sitting 1, 2027-01-04, 17 rounds
+    {finding_lines("0.032%", "below the weakest bottle to 0.1%")}
+
+    {too_few}
+    """))
+}
+
 test "a record with no sitting has no combined threshold" with scenarios {
   with_tool(() => expect_report(each("", "# Hedione\n"), 1, too_few))
 }
@@ -111,6 +121,40 @@ test "a wrong score from Go ends a report" with scenarios {
     ended = run_on_record(recorded("2027-01-04", halves, steady).repeat(3), "--report r.txt")
     expect ended.exit_code == 3 and ended.stdout == "" and ended.stderr.contains("fit the table")
   })
+}
+
+test "a report says which end of its row a threshold is past" with scenarios {
+  contents = recorded("2027-01-04", Row.standard().strengths, "+".repeat(15) + "-++++++++")
+    + recorded("2027-01-05", [1.0, 0.9], "+-".repeat(15) + "+++-".repeat(5))
+    + recorded("2027-01-06", [1.25, 1.2], steady)
+  with_tool(() => expect_report(contents, 1, """
+    Sitting 1, 2027-01-04, 24 rounds
+    Threshold not found: it seems to be below the weakest bottle. Try weaker dilutions.
+
+    Sitting 2, 2027-01-05, 50 rounds
+    Threshold not found: it seems to be above the strongest bottle. Try stronger dilutions.
+
+    Sitting 3, 2027-01-06, 17 rounds
+    Threshold not found: it seems to be above the strongest bottle. Try stronger dilutions.
+
+    {too_few}
+    """))
+}
+
+test "thresholds near the tops of their rows combine to a range that's open above" with scenarios {
+  contents = recorded("2027-01-04", twenty, "+---+----+-++++----++-++++--++++--++++--++-++-++-+")
+    + recorded("2027-01-05", [1.25, 0.625, 0.3125, 0.156], "+-++-++---++-+--+++-++-+++-+--+++")
+  with_tool(() => expect_report(contents, 0, """
+    Sitting 1, 2027-01-04, 50 rounds
+    {finding_lines("5.8%", "3.5% to 8.7%")}
+
+    Sitting 2, 2027-01-05, 33 rounds
+    {finding_lines("1.1%", "0.62% to above the strongest bottle")}
+
+    Combined threshold: 2.5% (from 2 of 2 sittings)
+    Plausible range: from 0.48% to above the strongest bottle (about 9 chances in 10)
+
+    """))
 }
 
 test "a threshold isn't rounded out of the row" with scenarios {

@@ -1,11 +1,13 @@
 // Going on with a record's last sitting.
 import io
-import server/scenarios { main_host, start_command, write_file }
+import server/scenarios { CommandResult, main_host, start_command, write_file }
 import ../helpers { recorded }
 import ../main { with_tool }
 import ../row { Row }
-import ./assistant { answer, instruction, is_refusal, screen, set_clock }
-import ./record_file { opening, run_on_record, saved }
+import ./assistant {
+  answer, instruction, is_refusal, rest_prompt, screen, set_clock, whole_briefing,
+}
+import ./record_file { opening, run_on_record, saved, tenths }
 
 test "a new record has the sitting and its answered rounds after Ctrl-C, and can be resumed"
     with scenarios {
@@ -26,6 +28,30 @@ test "a new record has the sitting and its answered rounds after Ctrl-C, and can
     resumed.type_text("q\n")
     expect resumed.wait_for_exit(1s) == 1 and resumed.stdout().contains("stopped after 3 rounds")
     expect saved() == opening + rounds + third
+  })
+}
+
+test "a resumed sitting counts the last of its recorded fixes" with scenarios {
+  contents = recorded("2027-01-05", tenths, "++-++-++-") + "0.1 B B\nfix A\nfix C\n"
+  stdout = """
+    Resuming sitting 1 after 10 rounds.
+    {whole_briefing}
+
+    Time to rest for 90 seconds, in fresh air and away from the bottles.
+    {rest_prompt}
+    The test was stopped after 10 rounds.
+
+    Bottle  Strength  Right
+         1  1%
+         2  0.1%      6 of 7
+         3  0.01%     0 of 3
+
+    Threshold not found: the test was stopped too soon.
+
+    """
+  with_tool(() => {
+    expect run_on_record(contents, "--rest 90s --resume r.txt", "Q\n")
+      == CommandResult { exit_code: 1, stdout }
   })
 }
 
