@@ -6,11 +6,10 @@
 // bottles' scores, and the threshold and its range are read from those weights.
 import math { tau }
 import ./normal { Rate }
-import ./row { Level, Row, levels_per_decade, rounded_strength }
+import ./row { Level, Row, levels_per_decade }
 import ./tally { Tally }
 
-// The middle of the weight, and the range that holds 90% of it, unless a bottle that clearly wasn't
-// smelled has raised them. Any of them may be outside the row.
+// The middle of the weight, and the range that holds 90% of it. Any of them may be outside the row.
 pub data Estimate { low: Level, threshold: Level, high: Level }
 
 // The curves' standard deviations, in levels, from a sharp nose to a vague one.
@@ -19,10 +18,6 @@ const spreads = [25.0, 35.0, 50.0, 70.0, 100.0]
 // Every line levels off at this score, which is 98%, and at its negative. That keeps one slip at a
 // strong bottle from outweighing all the other answers.
 const score_limit = 2.0
-
-// A bottle clearly wasn't smelled if its misses are this far ahead of its right answers, and no
-// weaker bottle has more right answers than misses.
-const unsmelled_deficit = 5
 
 // Returns how often the material was really smelled, and not just guessed.
 pub fn smelled_rate(tally: Tally) -> Rate {
@@ -87,9 +82,6 @@ pub fn estimate(row: Row, tallies: [Tally]) -> Estimate {
   require tallies.size == row.strengths.size and tallies.any(tally => tally.tries() > 0)
 
   claim if succeeds { result.low <= result.threshold <= result.high }
-  claim if succeeds {
-    is_above_unsmelled(rounded_strength(result.threshold), row, tallies)
-  }
 
   // Every line is weighed against each bottle that was given, once, at that bottle's own strength.
   claim before weight(points, _) { are_points_of(points, row, tallies) }
@@ -110,44 +102,7 @@ pub fn estimate(row: Row, tallies: [Tally]) -> Estimate {
   low = steps_to_reach(running_totals, 0.05 * total)
   middle = low + steps_to_reach(running_totals[low..], 0.5 * total)
   high = middle + steps_to_reach(running_totals[middle..], 0.95 * total)
-  weighed = Estimate { low: first + low, threshold: first + middle, high: first + high }
-  bottle = strongest_unsmelled(tallies) else return weighed
-  weighed.raised_above(row, bottle)
-}
-
-// All the lines are gentler than a sharp nose, so on a fine row they can cross 0 below a bottle
-// that was never picked. Such a nose could be anywhere in the step up to the next bottle. So the
-// threshold is at least halfway up that step, and the range reaches its top.
-fn Estimate.raised_above(self, row: Row, bottle: Int) -> Estimate {
-  require 0 <= bottle < row.strengths.size
-
-  step_top = row.level(max(bottle - 1, 0))
-  var threshold = max(@threshold, (row.level(bottle) + step_top).floor_div(2))
-
-  // If the step is tiny, rounding to two digits could bring that back down to the bottle.
-  while not (rounded_strength(threshold) > row.strengths[bottle]) { threshold += 1 }
-
-  Estimate { low: @low, threshold, high: max(@high, max(step_top, threshold)) }
-}
-
-fn strongest_unsmelled(tallies: [Tally]) -> Int? {
-  first = (tallies.find_last_where(tally => tally.right > tally.missed) else -1) + 1
-  first + try tallies[first..].find_where(tally => tally.missed - tally.right >= unsmelled_deficit)
-}
-
-// Returns whether a strength is at or below a bottle that clearly wasn't smelled.
-pub fn is_unsmelled(strength: F64, row: Row, tallies: [Tally]) -> Bool {
-  require tallies.size == row.strengths.size
-
-  strongest_unsmelled(tallies) is some(bottle) and strength <= row.strengths[bottle]
-}
-
-pub spec fn is_above_unsmelled(strength: F64, row: Row, tallies: [Tally]) -> Bool {
-  tallies.size <= row.strengths.size and every bottle, tally in tallies {
-    strength > row.strengths[bottle]
-      or tally.missed < tally.right + 5
-      or any weaker in bottle + 1..tallies.size { tallies[weaker].right > tallies[weaker].missed }
-  }
+  Estimate { low: first + low, threshold: first + middle, high: first + high }
 }
 
 // Returns the lowest and the highest threshold to weigh. They're a tenfold step past the bottles

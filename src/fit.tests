@@ -1,5 +1,5 @@
 import random
-import ./helpers { after }
+import ./helpers { after, raised_estimate }
 import ./model
 import ./row { Strength }
 import ./tally { Count, max_rounds }
@@ -20,7 +20,7 @@ fn clear_answers() -> List<Tally> {
   tallies
 }
 
-fn fitted(tallies: [Tally]) -> Estimate { estimate(Row.standard(), tallies) }
+fn fitted(tallies: [Tally]) -> Estimate { raised_estimate(Row.standard(), tallies) }
 
 test "the threshold is where two answers in three are right" {
   found = fitted(clear_answers())
@@ -31,7 +31,7 @@ test "the threshold is where two answers in three are right" {
 test "a row that's a hundred times weaker has a threshold that's a hundred times weaker" {
   weaker = Row.of(Row.standard().strengths.map(strength => strength / 100.0))
   found = fitted(clear_answers())
-  expect estimate(weaker, clear_answers())
+  expect raised_estimate(weaker, clear_answers())
     == Estimate { low: found.low - 200, threshold: found.threshold - 200, high: found.high - 200 }
 }
 
@@ -80,7 +80,7 @@ test "whatever the other answers, a perfect score above the range leaves the thr
     sitting = model.random_sitting(edit rng)
     if sitting.verdict() is not :found(_) { continue }
     (row, answers) = (sitting.row(), sitting.tallies())
-    before = estimate(row, answers)
+    before = raised_estimate(row, answers)
     closed = List
       .filled_by(answers.size, bottle => bottle)
       .filter(bottle => answers[bottle].tries() == 0 and row.level(bottle) > before.high)
@@ -90,7 +90,7 @@ test "whatever the other answers, a perfect score above the range leaves the thr
     for length in 1..=max_rounds {
       var tallies = copy answers
       tallies[closed[rng.below(closed.size)]] = Tally { right: length }
-      found = estimate(row, tallies)
+      found = raised_estimate(row, tallies)
 
       // More right answers can't make the nose look worse, beyond favoring a steeper curve.
       expect before.low <= found.threshold <= before.threshold + 5 and found.high <= before.high
@@ -110,23 +110,6 @@ test "a jump from no right answers to all puts the threshold between the two bot
   expect -152 < found.threshold < -100
 }
 
-test "on any step, a jump from five misses or more to all right has the threshold in between" {
-  row = Row.of([each(1.3, 1.5, 2.0, 3.0, 10.0, 100.0), 1.0])
-  for misses in 5..=16 {
-    found = estimate(row, [Tally { right: 2 * misses + 2 }, Tally { missed: misses }])
-    expect 1.0 < rounded_strength(found.threshold) < row.strengths[0]
-    expect found.high >= row.strongest_level()
-  }
-}
-
-test "a bottle only holds the threshold up if it's five behind, and no weaker one is ahead" {
-  (sure, behind) = (Tally { right: 12 }, Tally { right: 1, missed: 6 })
-  expect strongest_unsmelled([sure, behind, Tally { right: 2, missed: 2 }, behind]) == 1
-  expect strongest_unsmelled([sure, behind, Tally { right: 2, missed: 1 }, behind]) == 3
-  expect strongest_unsmelled([sure, behind, Tally {}, Tally { right: 1 }]) is none
-  expect strongest_unsmelled([sure, Tally { right: 1, missed: 5 }]) is none
-}
-
 test "a short test's range stays near the bottles that were given" {
   // The weakest was 0.01%, which is level -200, and it was missed.
   expect fitted(after("+-++-++++++-+").tallies).low >= -300
@@ -138,7 +121,7 @@ test "a very wide row doesn't drag the threshold below a bottle that was never p
   for bottle in 15..18 { tallies[bottle] = Tally { right: 2 } }
   tallies[18] = Tally { right: 6 }
   tallies[19] = Tally { missed: 2 }
-  expect wide.level(19) < estimate(wide, tallies).threshold < wide.level(18)
+  expect wide.level(19) < raised_estimate(wide, tallies).threshold < wide.level(18)
 }
 
 test "the estimate is the same whichever closed bottles stand in the row" {
@@ -164,7 +147,8 @@ test "the estimate is the same whichever closed bottles stand in the row" {
 
     bottles.sort_by(((strength, _)) => -strength)
     other_row = Row.of(bottles.map(((strength, _)) => strength))
-    expect estimate(other_row, bottles.map(((_, tally)) => tally)) == estimate(row, answers)
+    expect raised_estimate(other_row, bottles.map(((_, tally)) => tally))
+      == raised_estimate(row, answers)
     tried += 1
   }
 }

@@ -1,11 +1,19 @@
+import ./fit { Estimate }
+import ./placing { raise_above_unsmelled }
 import ./row { Row, Strength }
 import ./staircase { Staircase }
+import ./tally { Tally }
 
 // Plays answers such as "++-", where + is right and - is a miss.
 pub fn after(answers: Str, row: Row = Row.standard()) -> Staircase {
   var stairs = Staircase.new(row)
   for answer in answers.bytes { stairs.record(row, answer == '+') }
   stairs
+}
+
+// Returns the estimate that a result starts from: the fit's, above any bottle that wasn't smelled.
+pub fn raised_estimate(row: Row, tallies: [Tally]) -> Estimate {
+  raise_above_unsmelled(row, tallies, fit.estimate(row, tallies))
 }
 
 // Returns the strength that's read from a text such as "25e-3".

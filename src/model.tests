@@ -3,8 +3,8 @@
 // code that it checks.
 import random
 import ./finding { Finding }
-import ./fit
-import ./row { Row, Strength }
+import ./fit { Estimate }
+import ./row { Row, Strength, rounded_strength }
 import ./tally { Tally }
 import ./verdict { Verdict }
 
@@ -125,7 +125,7 @@ fn nearest_two_digits(target: F64, fits: fn(F64) -> Bool) -> F64? {
 // Returns the verdict on any row's score sheet, if there's no other reason for finding none.
 pub fn fitted_verdict(row: Row, tallies: [Tally]) -> Verdict {
   (weakest, strongest) = (row.strengths[tallies.size - 1], row.strengths[0])
-  estimate = fit.estimate(row, tallies)
+  estimate = raised(fit.estimate(row, tallies), row, tallies)
   fitted = Finding.of(row, estimate)
 
   // The estimate is on a grid, whose nearest point to a bottle may be half a level away from it.
@@ -157,6 +157,23 @@ pub fn fitted_verdict(row: Row, tallies: [Tally]) -> Verdict {
 
   if inside is some(threshold) { return found_at(threshold, fitted, threshold, threshold) }
   :not_found(if fitted.threshold > strongest { :above_row } else { :below_row })
+}
+
+// The threshold is above each bottle that clearly wasn't smelled, even once it's rounded, and at
+// least halfway to the next stronger one. The range reaches that one too.
+fn raised(fitted: Estimate, row: Row, tallies: [Tally]) -> Estimate {
+  var threshold = fitted.threshold, high = fitted.high
+  for bottle, strength in row.strengths {
+    if not is_clearly_unsmelled(strength, row, tallies) { continue }
+    (weaker, stronger) = (row.level(bottle), row.level(max(bottle - 1, 0)))
+    while threshold < weaker + (stronger - weaker) / 2 or rounded_strength(threshold) <= strength {
+      threshold += 1
+    }
+
+    high = max(high, stronger)
+  }
+
+  Estimate { low: fitted.low, threshold, high: max(high, threshold) }
 }
 
 // Returns how many answers in three were right.

@@ -2,9 +2,8 @@
 import random
 import ./combining { Outcome, combine }
 import ./finding { Finding }
-import ./fit
 import ./guessing { looks_like_guessing }
-import ./helpers { printed_threshold }
+import ./helpers { printed_threshold, raised_estimate }
 import ./model
 import ./report
 import ./row { Row, Strength }
@@ -36,8 +35,8 @@ fn Nose.sit(self, row: Row, edit rng: random.Rng) -> Verdict { judge(row, @play(
 // the row only reaches as far as the fit's does, and not to every threshold out there.
 fn found_in_steps(row: Row, stairs: Staircase) -> (F64, F64, F64)? {
   :found(finding) = judge(row, stairs) else return none
-  low = finding.low?.log10() else (F64(fit.estimate(row, stairs.tallies).low) / 100.0)
-  high = finding.high?.log10() else (F64(fit.estimate(row, stairs.tallies).high) / 100.0)
+  low = finding.low?.log10() else (F64(raised_estimate(row, stairs.tallies).low) / 100.0)
+  high = finding.high?.log10() else (F64(raised_estimate(row, stairs.tallies).high) / 100.0)
   (low, finding.threshold.log10(), high)
 }
 
@@ -136,7 +135,7 @@ test "on any row, the threshold and its range are placed as in the plain model" 
     tried += 1
 
     :found(finding) = outcome else continue
-    if finding != Finding.of(row, fit.estimate(row, stairs.tallies)) { moved += 1 }
+    if finding != Finding.of(row, raised_estimate(row, stairs.tallies)) { moved += 1 }
   }
 
   // Some thresholds have to differ from the fit's for this to show much.

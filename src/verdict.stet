@@ -1,12 +1,12 @@
 // Decides whether a test found a threshold.
 import ./finding { Finding }
-import ./fit { Estimate, is_above_unsmelled }
+import ./fit
 import ./guessing { beats_luck, has_final_lead, has_strong_lead, lead_of, looks_like_guessing }
+import ./placing { is_above_unsmelled, place }
 import ./row { Row }
-import ./split { Split, agrees_with_split, has_split }
+import ./split { agrees_with_split, has_split }
 import ./staircase { Staircase }
 import ./tally { Tally }
-import ./two_digits
 
 // A test that's stopped by hand needs this many turns to be worth fitting.
 const turns_for_early_stop = 4
@@ -99,69 +99,6 @@ pub fn judge(row: Row, stairs: Staircase) -> Verdict {
   if is_never_missed { return :not_found(:never_missed) }
 
   place(row, stairs.tallies, fit.estimate(row, stairs.tallies))
-}
-
-// Gives the fit's estimate its place in the row, or says which end it's past.
-fn place(row: Row, tallies: [Tally], estimate: Estimate) -> Verdict {
-  require tallies.size == row.strengths.size
-
-  // An estimate that's in the row and agrees with the sheet is given as it is, range and all.
-  spec printed = Finding.of(row, estimate)
-  spec is_in_row = row.weakest_level() <= estimate.threshold <= row.strongest_level()
-    and row.weakest() <= printed.threshold <= row.strongest()
-  claim if is_in_row and agrees_with_split(printed.threshold, row, tallies) {
-    result is :found(finding)
-      and finding.threshold == printed.threshold
-      and if printed.is_in_its_range() { finding == printed }
-  }
-
-  // Wherever it's moved to, it keeps every rule for a threshold.
-  claim if result is :found(finding) {
-    finding.is_in_its_range() and row.weakest() <= finding.threshold <= row.strongest()
-  }
-
-  claim if result is :found(finding) { agrees_with_split(finding.threshold, row, tallies) }
-  claim if result is :found(finding) and is_above_unsmelled(printed.threshold, row, tallies) {
-    is_above_unsmelled(finding.threshold, row, tallies)
-  }
-
-  // It's only said to be past an end if it is, before or after it's rounded, and there's no split.
-  claim if result is :not_found(reason) {
-    not has_split(row, tallies) and match reason {
-      :above_row =>
-        estimate.threshold > row.strongest_level() or printed.threshold > row.strongest()
-      :below_row => estimate.threshold < row.weakest_level() or printed.threshold < row.weakest()
-      else => false
-    }
-  }
-
-  fitted = Finding.of(row, estimate)
-  is_above = estimate.threshold > row.strongest_level()
-  is_below = estimate.threshold < row.weakest_level()
-
-  // The fit's curves are too gentle for a sharp nose on a fine row, so a split overrules them.
-  if Split.of(row, tallies) is some(split) {
-    if is_above or is_below or not split.holds(fitted.threshold) {
-      return :found(fitted.reaching(split.weaker, split.stronger).moved_to(split.threshold))
-    }
-  }
-
-  if is_above { return :not_found(:above_row) }
-  if is_below { return :not_found(:below_row) }
-
-  // Rounding can carry the threshold just past an end of the row.
-  var threshold = fitted.threshold
-  if threshold < row.weakest() {
-    threshold = two_digits.at_least(row.weakest())
-    if threshold > row.strongest() { return :not_found(:below_row) }
-  } else if threshold > row.strongest() {
-    threshold = two_digits.at_most(row.strongest())
-    if threshold < row.weakest() or fit.is_unsmelled(threshold, row, tallies) {
-      return :not_found(:above_row)
-    }
-  }
-
-  :found(fitted.moved_to(threshold))
 }
 
 // Answers that are more often right than not, or well ahead at the strong bottles, may only have

@@ -1,7 +1,6 @@
 import random
 import ./helpers { after }
 import ./model
-import ./row { Level, Strength }
 
 fn verdict(answers: Str, row: Row = Row.standard()) -> Verdict { judge(row, after(answers, row)) }
 
@@ -50,22 +49,6 @@ test "a test that's stopped by hand needs four turns" {
   expect verdict("") == :not_found(:stopped_too_soon)
   expect verdict("+".repeat(8) + "-++-") == :not_found(:stopped_too_soon)
   expect verdict("+".repeat(8) + "-++-++") is :found(_)
-}
-
-fn placed_at(level: Level, strengths: [Strength]) -> Verdict {
-  estimate = Estimate { low: level, threshold: level, high: level }
-  place(Row.of(strengths), List.filled(strengths.size, Tally {}), estimate)
-}
-
-test "a threshold that rounds out of the row is brought back in, and its range holds it" {
-  expect placed_at(-210, [1.0, 0.008])
-    == :found(Finding { low: 0.0079, threshold: 0.008, high: 0.008 })
-  expect placed_at(10, [1.25, 0.5]) == :found(Finding { low: 1.2, threshold: 1.2, high: 1.3 })
-}
-
-test "a threshold that rounds out of a row with no number of two digits is past that end" {
-  expect placed_at(9, [1.24, 1.21]) == :not_found(:below_row)
-  expect placed_at(10, [1.29, 1.26]) == :not_found(:above_row)
 }
 
 test "a threshold that rounds out of the row isn't brought back onto an unsmelled bottle" {
