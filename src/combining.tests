@@ -1,6 +1,6 @@
 import random
 import ./finding { Finding }
-import ./row { Level, rounded_strength }
+import ./row { Level }
 import ./verdict { Reason }
 
 // Returns a sitting whose threshold was printed as this.
@@ -8,7 +8,7 @@ fn found(printed: F64, row: Row = Row.standard()) -> Outcome {
   Outcome { row, verdict: :found(Finding { low: printed, threshold: printed, high: printed }) }
 }
 
-fn at_level(level: Level, row: Row) -> Outcome { found(rounded_strength(level), row) }
+fn at_level(level: Level, row: Row) -> Outcome { found(two_digits.from_level(level), row) }
 
 fn not_found(reason: Reason) -> Outcome {
   Outcome { row: Row.standard(), verdict: :not_found(reason) }
@@ -74,6 +74,6 @@ test "a combined threshold is inside its range, and never outside the sittings' 
   levels = List.filled_by(2 + rng.below(9), _ => least + rng.below(width))
   combined = combine(levels.map(level => at_level(level, row))) else panic("all found one")
   expect (combined.low else 0.0) <= combined.threshold <= (combined.high else 100.0)
-  expect levels.any(level => rounded_strength(level) <= combined.threshold)
-  expect levels.any(level => rounded_strength(level) >= combined.threshold)
+  expect levels.any(level => two_digits.from_level(level) <= combined.threshold)
+  expect levels.any(level => two_digits.from_level(level) >= combined.threshold)
 }

@@ -1,6 +1,6 @@
 // A sitting's threshold and its range, as they're printed.
 import ./fit { Estimate }
-import ./row { Row, Strength, rounded_strength }
+import ./row { Row, Strength }
 import ./two_digits
 
 // The strengths are in percent, to two digits. No answer says how far the range goes past an end of
@@ -13,18 +13,18 @@ pub spec fn Finding.is_in_its_range(self) -> Bool {
 
 pub fn Finding.of(row: Row, estimate: Estimate) -> Finding {
   // Each number is the estimate's own, and an end is left open just if it's past the row.
-  claim identical(result.threshold, rounded_strength(estimate.threshold))
+  claim identical(result.threshold, two_digits.from_level(estimate.threshold))
   claim (result.low is none) == (estimate.low < row.weakest_level())
   claim (result.high is none) == (estimate.high > row.strongest_level())
-  claim if result.low is some(low) { identical(low, rounded_strength(estimate.low)) }
-  claim if result.high is some(high) { identical(high, rounded_strength(estimate.high)) }
+  claim if result.low is some(low) { identical(low, two_digits.from_level(estimate.low)) }
+  claim if result.high is some(high) { identical(high, two_digits.from_level(estimate.high)) }
 
   is_open_below = estimate.low < row.weakest_level()
   is_open_above = estimate.high > row.strongest_level()
   Finding {
-    low: if is_open_below { none } else { rounded_strength(estimate.low) },
-    threshold: rounded_strength(estimate.threshold),
-    high: if is_open_above { none } else { rounded_strength(estimate.high) },
+    low: if is_open_below { none } else { two_digits.from_level(estimate.low) },
+    threshold: two_digits.from_level(estimate.threshold),
+    high: if is_open_above { none } else { two_digits.from_level(estimate.high) },
   }
 }
 

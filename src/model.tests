@@ -4,8 +4,9 @@
 import random
 import ./finding { Finding }
 import ./fit { Estimate }
-import ./row { Row, Strength, rounded_strength }
+import ./row { Row, Strength }
 import ./tally { Tally }
+import ./two_digits
 import ./verdict { Verdict }
 
 pub data Round { bottle: Int, is_right: Bool }
@@ -166,7 +167,8 @@ fn raised(fitted: Estimate, row: Row, tallies: [Tally]) -> Estimate {
   for bottle, strength in row.strengths {
     if not is_clearly_unsmelled(strength, row, tallies) { continue }
     (weaker, stronger) = (row.level(bottle), row.level(max(bottle - 1, 0)))
-    while threshold < weaker + (stronger - weaker) / 2 or rounded_strength(threshold) <= strength {
+    while threshold < weaker + (stronger - weaker) / 2
+        or two_digits.from_level(threshold) <= strength {
       threshold += 1
     }
 

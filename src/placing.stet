@@ -10,7 +10,7 @@
 //    has no number of two digits for it that keeps rule 1.
 import ./finding { Finding }
 import ./fit { Estimate }
-import ./row { Row, rounded_strength }
+import ./row { Row }
 import ./split { Split, agrees_with_split, has_split }
 import ./tally { Tally }
 import ./two_digits
@@ -78,7 +78,7 @@ pub fn place(row: Row, tallies: [Tally], fitted: Estimate) -> Verdict {
 pub fn raise_above_unsmelled(row: Row, tallies: [Tally], fitted: Estimate) -> Estimate {
   require tallies.size == row.strengths.size
 
-  claim is_above_unsmelled(rounded_strength(result.threshold), row, tallies)
+  claim is_above_unsmelled(two_digits.from_level(result.threshold), row, tallies)
   claim if fitted.low <= fitted.threshold <= fitted.high {
     result.low <= result.threshold <= result.high
   }
@@ -88,7 +88,7 @@ pub fn raise_above_unsmelled(row: Row, tallies: [Tally], fitted: Estimate) -> Es
   var threshold = max(fitted.threshold, (row.level(bottle) + step_top).floor_div(2))
 
   // If the step is tiny, rounding to two digits could bring that back down to the bottle.
-  while not (rounded_strength(threshold) > row.strengths[bottle]) { threshold += 1 }
+  while two_digits.from_level(threshold) <= row.strengths[bottle] { threshold += 1 }
 
   Estimate { low: fitted.low, threshold, high: max(fitted.high, max(step_top, threshold)) }
 }

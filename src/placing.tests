@@ -1,11 +1,12 @@
 import ./helpers { raised_estimate }
 import ./row { Level, Strength }
+import ./two_digits
 
 test "on any step, a jump from five misses or more to all right has the threshold in between" {
   row = Row.of([each(1.3, 1.5, 2.0, 3.0, 10.0, 100.0), 1.0])
   for misses in 5..=16 {
     found = raised_estimate(row, [Tally { right: 2 * misses + 2 }, Tally { missed: misses }])
-    expect 1.0 < rounded_strength(found.threshold) < row.strengths[0]
+    expect 1.0 < two_digits.from_level(found.threshold) < row.strengths[0]
     expect found.high >= row.strongest_level()
   }
 }

@@ -1,7 +1,4 @@
 import ./fit { Estimate }
-import ./row { Level, rounded_strength }
-
-fn rounded(level: Level) -> Text { percent(rounded_strength(level)) }
 
 fn finding(row: Row, estimate: Estimate) -> Text { conclusion(:found(Finding.of(row, estimate))) }
 
@@ -41,21 +38,4 @@ test "a threshold outside the row comes with advice that points toward it" {
     .ends_with("above the strongest bottle. Try stronger dilutions.\n")
   expect conclusion(:not_found(:below_row))
     .ends_with("below the weakest bottle. Try weaker dilutions.\n")
-}
-
-test "levels are written in two digits, within 5% of their value" {
-  expect [200, 0, -1, -650].map(level => rounded(level)) == ["100%", "1%", "0.98%", "0.00000032%"]
-  for level in -1200..=200 {
-    expect rounded(level).trim_suffix("%").to_float() is some(written)
-      and (written / 10.0.pow(F64(level) / 100.0)).is_near(1.0, 0.05)
-  }
-}
-
-test "rounding keeps levels in order, so a printed threshold is in its printed range" {
-  var lower = 0.0
-  for level in -1200..=200 {
-    written = rounded(level).trim_suffix("%").to_float() else panic("not a number")
-    expect written >= lower
-    lower = written
-  }
 }

@@ -76,12 +76,3 @@ pub fn Row.level(self, bottle: Int) -> Level {
 
 pub fn Row.strongest_level(self) -> Level { @level(0) }
 pub fn Row.weakest_level(self) -> Level { @level(@strengths.size - 1) }
-
-// Returns a level's strength to two significant digits, which is how a result gives it.
-pub fn rounded_strength(level: Level) -> F64 {
-  claim not result.is_nan()
-
-  fraction = F64(level.floor_mod(levels_per_decade)) / F64(levels_per_decade)
-  digits = 10.0.pow(1.0 + fraction).round().to_int() else panic("that's from 10 to 98")
-  F64.from_decimal(digits, level.floor_div(levels_per_decade) - 1)
-}
