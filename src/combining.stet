@@ -1,13 +1,14 @@
 // Combines the thresholds of several sittings.
+import ./finding { Finding }
 import ./row { Row }
 import ./two_digits { log_error }
 import ./verdict { Verdict }
 
 pub data Outcome { row: Row, verdict: Verdict, is_repeat: Bool = false }
 
-// The strengths are in percent, to two digits. An end of the range is none if it's past every
-// bottle of the sittings that found a threshold.
-pub data Combined { found: Size, low: F64?, threshold: F64, high: F64? }
+// `found` is how many sittings found a threshold. An end of the range is none if it's past every
+// bottle of those sittings.
+pub data Combined { found: Size, finding: Finding }
 
 // These two are in tenfold steps. A nose varies about twofold between days, however well a few
 // sittings happen to agree.
@@ -15,7 +16,7 @@ const least_deviation = 0.3
 const least_reach = 0.2
 
 // A threshold as it was printed, and the ends of its row, as base-10 logarithms.
-data LogFinding { threshold: F64, weakest: F64, strongest: F64 }
+data Logs { threshold: F64, weakest: F64, strongest: F64 }
 
 pub fn combine(outcomes: [Outcome]) -> Combined? {
   // It takes two thresholds, from more than half of the sittings that aren't left out.
@@ -35,20 +36,21 @@ pub fn combine(outcomes: [Outcome]) -> Combined? {
 
   proof counts_add_up(outcomes)
 
-  findings = outcomes.filter_map(outcome => outcome.finding())
+  logs = outcomes.filter_map(outcome => outcome.logs())
   counted = outcomes.count(outcome => not outcome.is_left_out())
-  if findings.size < 2 or 2 * findings.size <= counted { return none }
+  if logs.size < 2 or 2 * logs.size <= counted { return none }
 
-  (mean, reach) = mean_and_reach(findings.map(finding => finding.threshold))
+  (mean, reach) = mean_and_reach(logs.map(sitting => sitting.threshold))
   (low, high) = (mean - reach, mean + reach)
-  is_open_below = findings.all(finding => low < finding.weakest - log_error)
-  is_open_above = findings.all(finding => high > finding.strongest + log_error)
-  Combined {
-    found: findings.size,
+  is_open_below = logs.all(sitting => low < sitting.weakest - log_error)
+  is_open_above = logs.all(sitting => high > sitting.strongest + log_error)
+  finding = Finding {
     low: if is_open_below { none } else { two_digits.from_log(low) },
     threshold: two_digits.from_log(mean),
     high: if is_open_above { none } else { two_digits.from_log(high) },
   }
+
+  Combined { found: logs.size, finding }
 }
 
 // No sitting is of two kinds.
@@ -70,11 +72,12 @@ fn Outcome.is_left_out(self) -> Bool {
   @is_repeat or @verdict is :not_found(:stopped_too_soon | :gave_out)
 }
 
-fn Outcome.finding(self) -> LogFinding? {
+// Returns none unless the sitting has a threshold that counts.
+fn Outcome.logs(self) -> Logs? {
   if @is_repeat { return none }
-  :found(printed) = @verdict else return none
-  LogFinding {
-    threshold: printed.threshold.log10(),
+  :found(finding) = @verdict else return none
+  Logs {
+    threshold: finding.threshold.log10(),
     weakest: @row.weakest().log10(),
     strongest: @row.strongest().log10(),
   }

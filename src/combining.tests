@@ -1,5 +1,4 @@
 import random
-import ./finding { Finding }
 import ./row { Level }
 import ./verdict { Reason }
 
@@ -16,13 +15,13 @@ fn not_found(reason: Reason) -> Outcome {
 
 test "the threshold is at the mean of the logarithms, and the range goes by their spread" {
   expect combine([found(0.01), found(0.1), found(1.0)])
-    == Combined { found: 3, low: 0.007, threshold: 0.1, high: 1.4 }
+    == Combined { found: 3, finding: Finding { low: 0.007, threshold: 0.1, high: 1.4 } }
 }
 
 test "sittings that agree still get a range, however many there are" {
   (count, low, high) = each((2, 0.38, 2.7), (4, 0.5, 2.0), (9, 0.63, 1.6), (500, 0.63, 1.6))
   expect combine(List.filled(count, found(1.0)))
-    == Combined { found: count, low, threshold: 1.0, high }
+    == Combined { found: count, finding: Finding { low, threshold: 1.0, high } }
 }
 
 test "combining takes two thresholds" {
@@ -40,15 +39,15 @@ test "sittings that were stopped too soon, or where the nose gave out, have no s
   row = Row.of([2.0, 0.5])
   others = List.filled(5, not_found(each(Reason.stopped_too_soon, :gave_out)))
   expect combine(others + [found(1.0, row), found(1.0, row)])
-    == Combined { found: 2, low: none, threshold: 1.0, high: none }
+    == Combined { found: 2, finding: Finding { low: none, threshold: 1.0, high: none } }
 }
 
 test "an end of the combined range has a number if any row that found a threshold reaches it" {
   narrow = found(1.0, Row.of([2.0, 0.5]))
   expect combine([narrow, found(1.0, Row.of([2.0, 0.3])), not_found(:guessing)])
-    == Combined { found: 2, low: 0.38, threshold: 1.0, high: none }
+    == Combined { found: 2, finding: Finding { low: 0.38, threshold: 1.0, high: none } }
   expect combine([found(1.0, Row.of([3.0, 0.5])), narrow])
-    == Combined { found: 2, low: none, threshold: 1.0, high: 2.7 }
+    == Combined { found: 2, finding: Finding { low: none, threshold: 1.0, high: 2.7 } }
 }
 
 test "an end of the combined range that's exactly at a bottle isn't past it" {
@@ -58,12 +57,12 @@ test "an end of the combined range that's exactly at a bottle isn't past it" {
   ) else panic("there are five")
   row = Row.of([high, low])
   expect combine([found(lesser, row), found(greater, row)])
-    == Combined { found: 2, low, threshold: middle, high }
+    == Combined { found: 2, finding: Finding { low, threshold: middle, high } }
 }
 
 test "an end of the combined range that's exactly halfway between two roundings goes up" {
   expect combine([found(0.25), found(1.0)])
-    == Combined { found: 2, low: 0.13, threshold: 0.5, high: 2.0 }
+    == Combined { found: 2, finding: Finding { low: 0.13, threshold: 0.5, high: 2.0 } }
 }
 
 test "a combined threshold is inside its range, and never outside the sittings' own" (seed: u64) {
@@ -72,8 +71,8 @@ test "a combined threshold is inside its range, and never outside the sittings' 
   width = [1, 10, 300, 32_532][rng.below(4)]
   least = if rng.chance(0.5) { row.weakest_level() } else { 201 - width }
   levels = List.filled_by(2 + rng.below(9), _ => least + rng.below(width))
-  combined = combine(levels.map(level => at_level(level, row))) else panic("all found one")
-  expect (combined.low else 0.0) <= combined.threshold <= (combined.high else 100.0)
-  expect levels.any(level => two_digits.from_level(level) <= combined.threshold)
-  expect levels.any(level => two_digits.from_level(level) >= combined.threshold)
+  finding = combine(levels.map(level => at_level(level, row)))?.finding else panic("all found one")
+  expect (finding.low else 0.0) <= finding.threshold <= (finding.high else 100.0)
+  expect levels.any(level => two_digits.from_level(level) <= finding.threshold)
+  expect levels.any(level => two_digits.from_level(level) >= finding.threshold)
 }

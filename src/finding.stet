@@ -1,4 +1,4 @@
-// A sitting's threshold and its range, as they're printed.
+// A threshold and its range, as they're printed for one sitting or for several combined.
 import ./fit { Estimate }
 import ./row { Row, Strength }
 import ./two_digits

@@ -126,9 +126,9 @@ fn conclude(row: Row, stairs: Staircase) -> Bool {
   spec heading = report.heading(stairs)
   spec answers = "{heading}{report.score_sheet(row, stairs.tallies)}\n".bytes
   claim if succeeds {
-    last judge returned outcome
-      and result == (outcome is :found(_))
-      and io.printed() == answers + report.conclusion(outcome).bytes
+    last judge returned verdict
+      and result == (verdict is :found(_))
+      and io.printed() == answers + report.conclusion(verdict).bytes
   }
 
   // A score from Go that fails its check is never passed over, and leaves only the answers.
@@ -139,9 +139,9 @@ fn conclude(row: Row, stairs: Staircase) -> Bool {
   io.write_stdout(report.heading(stairs))
   io.write_stdout("{report.score_sheet(row, stairs.tallies)}\n")
 
-  outcome = judge(row, stairs)
-  io.write_stdout(report.conclusion(outcome))
-  outcome is :found(_)
+  verdict = judge(row, stairs)
+  io.write_stdout(report.conclusion(verdict))
+  verdict is :found(_)
 }
 
 // Prints each sitting's verdict, and returns whether they have a combined threshold.
@@ -186,10 +186,10 @@ fn report_on(path: Path) -> Bool {
     invariant are_as_judged(outcomes, sittings[..index])
     invariant are_marked(outcomes, originals[..index])
 
-    outcome = judge(sitting.row, sitting.stairs)
+    verdict = judge(sitting.row, sitting.stairs)
     original = originals[index]
-    io.write_stdout(report.entry(index, sitting, outcome, original))
-    outcomes.push(Outcome { row: sitting.row, verdict: outcome, is_repeat: original is not none })
+    io.write_stdout(report.entry(index, sitting, verdict, original))
+    outcomes.push(Outcome { row: sitting.row, verdict, is_repeat: original is not none })
   }
 
   combined = combine(outcomes)

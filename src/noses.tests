@@ -129,12 +129,12 @@ test "on any row, the threshold and its range are placed as in the plain model" 
     threshold = row.strengths[rng.below(row.strengths.size)].log10() + 0.001
     nose = Nose { threshold, spread: [0.0, 0.1, 0.5][rng.below(3)], slips: 0.02 }
     stairs = nose.play(row, edit rng)
-    outcome = judge(row, stairs)
-    if outcome is not :found(_) | :not_found(:above_row | :below_row) { continue }
-    expect outcome == model.fitted_verdict(row, stairs.tallies)
+    verdict = judge(row, stairs)
+    if verdict is not :found(_) | :not_found(:above_row | :below_row) { continue }
+    expect verdict == model.fitted_verdict(row, stairs.tallies)
     tried += 1
 
-    :found(finding) = outcome else continue
+    :found(finding) = verdict else continue
     if finding != Finding.of(row, raised_estimate(row, stairs.tallies)) { moved += 1 }
   }
 
@@ -276,8 +276,8 @@ fn count_held(row: Row, spread: F64, drift: F64, sittings: Size) -> Int {
       Outcome { row, verdict: nose.sit(row, edit rng) }
     })
 
-    combined = combine(outcomes) else continue
-    if (combined.low else 0.0) <= 10.0.pow(usual) <= (combined.high else 100.0) { held += 1 }
+    finding = combine(outcomes)?.finding else continue
+    if (finding.low else 0.0) <= 10.0.pow(usual) <= (finding.high else 100.0) { held += 1 }
   }
 
   held

@@ -62,14 +62,14 @@ pub fn conclusion(verdict: Verdict) -> Text {
 fn in_words(finding: Finding) -> Text {
   """
     Threshold: {percent(finding.threshold)} (smelled half of the time, not counting lucky guesses)
-    {plausible_range(finding.low, finding.high)}
+    {plausible_range(finding)}
 
     """
 }
 
-fn plausible_range(low: F64?, high: F64?) -> Text {
-  start = if low is some(strength) { percent(strength) } else { "below the weakest bottle" }
-  end = if high is some(strength) { percent(strength) } else { "above the strongest bottle" }
+fn plausible_range(finding: Finding) -> Text {
+  start = if finding.low is some(low) { percent(low) } else { "below the weakest bottle" }
+  end = if finding.high is some(high) { percent(high) } else { "above the strongest bottle" }
   "Plausible range: from {start} to {end} (about 9 chances in 10)"
 }
 
@@ -85,12 +85,12 @@ pub fn entry(index: Int, sitting: Sitting, verdict: Verdict, original: Int?) -> 
   "Sitting {index + 1}, {sitting.date}, {rounds}\n{conclusion(verdict)}{note}\n"
 }
 
-pub fn combined_conclusion(outcome: Combined?, sittings: Size) -> Text {
-  combined = outcome else return "Combined threshold not found: too few sittings found one.\n"
-  source = "from {combined.found} of {sittings} sittings"
+pub fn combined_conclusion(combined: Combined?, sittings: Size) -> Text {
+  some(Combined { found, finding }) =
+    combined else return "Combined threshold not found: too few sittings found one.\n"
   """
-    Combined threshold: {percent(combined.threshold)} ({source})
-    {plausible_range(combined.low, combined.high)}
+    Combined threshold: {percent(finding.threshold)} (from {found} of {sittings} sittings)
+    {plausible_range(finding)}
 
     """
 }

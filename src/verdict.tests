@@ -74,9 +74,9 @@ test "the bottles, the ending and the verdict are the plain model's" {
   var rng = random.new(1), reasons = List<Reason>(), found = 0, longest = 0
   for _ in 0..1500 {
     sitting = model.random_sitting(edit rng)
-    outcome = replay(sitting)
-    expect outcome == sitting.verdict()
-    if outcome is :not_found(reason) { reasons.push_unique(reason) } else { found += 1 }
+    judged = replay(sitting)
+    expect judged == sitting.verdict()
+    if judged is :not_found(reason) { reasons.push_unique(reason) } else { found += 1 }
     if sitting.rounds.size == 50 { longest += 1 }
   }
 

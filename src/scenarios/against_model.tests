@@ -186,11 +186,11 @@ test "a test with fixed picks gets the model's rounds, rests and result, and rea
       sitting = play_with_slips(meant, sniff, edit rng)
       expect_result(sitting, sniff)
 
-      outcome = sitting.verdict()
+      verdict = sitting.verdict()
       rounds = sitting.rounds.size.with_noun("round", "rounds")
       expect run_command("--report {number}.txt").stdout
-        .contains(", {rounds}\n{report.conclusion(outcome)}")
-      verdicts.add(if outcome is :not_found(reason) { reason.name } else { "found" })
+        .contains(", {rounds}\n{report.conclusion(verdict)}")
+      verdicts.add(if verdict is :not_found(reason) { reason.name } else { "found" })
     }
 
     // Each way for a test to end has to have come up.
