@@ -1,5 +1,5 @@
 // Tells a nose from luck.
-import ./tally { Tally, max_rounds }
+import ./tally { Tally, max_rounds, total_lead }
 
 // A guess is right one time in three, so a guesser's right answers ever get n ahead of the misses
 // with a chance of 1 in 2^n. That holds however the bottles are chosen and whenever the test stops,
@@ -21,23 +21,30 @@ const hopeless_deficit = 4
 
 // The tallies begin with the strongest bottle's.
 pub fn is_strongest_hopeless(tallies: [Tally]) -> Bool {
-  tallies.first() is some(strongest) and strongest.missed - strongest.right >= hopeless_deficit
+  tallies.first() is some(strongest) and strongest.lead() <= -hopeless_deficit
 }
 
-// A good start doesn't make up for failing at the strongest bottle, as a nose that gave out would.
+// Answers look like guessing if they haven't beaten luck, or if they failed at the strongest
+// bottle. A good start doesn't make up for that, since a nose that gave out would have one too.
 pub fn looks_like_guessing(tallies: [Tally]) -> Bool {
   claim result == (not beats_luck(tallies) or tallies[0].missed >= tallies[0].right + 4)
 
-  is_ahead = tallies.sum(tally => tally.right - tally.missed) >= convincing_lead
-  is_final = tallies.sum(tally => tally.right + tally.missed) == max_rounds
-  strong_lead = if is_final { final_strong_lead } else { convincing_strong_lead }
-  not (is_ahead or is_ahead_at_strong_bottles(tallies, strong_lead))
-    or is_strongest_hopeless(tallies)
+  not has_convincing_lead(tallies) or is_strongest_hopeless(tallies)
 }
 
-// Returns whether the lead at the strong bottles would beat luck if all the rounds had been played.
-pub fn has_final_lead(tallies: [Tally]) -> Bool {
-  is_ahead_at_strong_bottles(tallies, final_strong_lead)
+// Any one of the three leads beats luck.
+fn has_convincing_lead(tallies: [Tally]) -> Bool {
+  claim result == beats_luck(tallies)
+
+  is_final = tallies.sum(tally => tally.tries()) == max_rounds
+  strong_lead = if is_final { final_strong_lead } else { convincing_strong_lead }
+  total_lead(tallies) >= convincing_lead or is_ahead_at_strong_bottles(tallies, strong_lead)
+}
+
+// Returns whether a test that isn't over may only have needed more rounds to beat luck. Its answers
+// are more often right than not, or already have the lead that would do after the last round.
+pub fn has_promising_lead(tallies: [Tally]) -> Bool {
+  total_lead(tallies) > 0 or is_ahead_at_strong_bottles(tallies, final_strong_lead)
 }
 
 fn is_ahead_at_strong_bottles(tallies: [Tally], needed: Int) -> Bool {
@@ -45,7 +52,7 @@ fn is_ahead_at_strong_bottles(tallies: [Tally], needed: Int) -> Bool {
 
   var lead = 0
   for tally in tallies {
-    lead += tally.right - tally.missed
+    lead += tally.lead()
     if lead >= needed { return true }
   }
 
@@ -64,4 +71,5 @@ pub spec fn has_strong_lead(tallies: [Tally], lead: Int) -> Bool {
   any count in 1..=tallies.size { lead_of(tallies[..count]) >= lead }
 }
 
+// The claims work out a lead for themselves, so that a slip in the code's can't change them too.
 pub spec fn lead_of(tallies: [Tally]) -> Int { tallies.sum(tally => tally.right - tally.missed) }

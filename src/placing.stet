@@ -117,8 +117,8 @@ fn bring_into_row(row: Row, tallies: [Tally], rounded: Finding) -> Verdict {
 }
 
 fn strongest_unsmelled(tallies: [Tally]) -> Int? {
-  first = (tallies.find_last_where(tally => tally.right > tally.missed) else -1) + 1
-  first + try tallies[first..].find_where(tally => tally.missed - tally.right >= unsmelled_deficit)
+  first = (tallies.find_last_where(tally => tally.lead() > 0) else -1) + 1
+  first + try tallies[first..].find_where(tally => tally.lead() <= -unsmelled_deficit)
 }
 
 pub spec fn is_above_unsmelled(strength: F64, row: Row, tallies: [Tally]) -> Bool {

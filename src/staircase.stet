@@ -117,7 +117,7 @@ fn weakest_to_show(tallies: [Tally]) -> Int? {
 
   var lead = 0
   for bottle, tally in reverse tallies {
-    lead += tally.right - tally.missed
+    lead += tally.lead()
     if lead >= lead_to_show { return bottle }
   }
 

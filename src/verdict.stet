@@ -1,7 +1,7 @@
 // Decides whether a test found a threshold.
 import ./finding { Finding }
 import ./fit
-import ./guessing { beats_luck, has_final_lead, has_strong_lead, lead_of, looks_like_guessing }
+import ./guessing { beats_luck, has_promising_lead, has_strong_lead, lead_of, looks_like_guessing }
 import ./placing { is_above_unsmelled, place }
 import ./row { Row }
 import ./split { agrees_with_split, has_split }
@@ -101,13 +101,10 @@ pub fn judge(row: Row, stairs: Staircase) -> Verdict {
   place(row, stairs.tallies, fit.estimate(row, stairs.tallies))
 }
 
-// Answers that are more often right than not, or well ahead at the strong bottles, may only have
-// needed more rounds to beat luck.
 fn was_stopped_too_soon(stairs: Staircase) -> Bool {
   if stairs.is_over() { return false }
-  is_ahead =
-    stairs.tallies.sum(tally => tally.right - tally.missed) > 0 or has_final_lead(stairs.tallies)
-  stairs.turns < turns_for_early_stop or (is_ahead and looks_like_guessing(stairs.tallies))
+  needed_more = has_promising_lead(stairs.tallies) and looks_like_guessing(stairs.tallies)
+  stairs.turns < turns_for_early_stop or needed_more
 }
 
 // This asks about the weakest bottle that was given, since most tests leave some closed.
