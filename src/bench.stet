@@ -230,7 +230,7 @@ fn play_round(
 
   // An answer counts for the bottle that was shown, and is right just when the pick that was
   // entered is the blotter that was shown.
-  claim before Staircase.record(counted, counted_row, is_right) {
+  claim before Staircase.count_answer(counted, counted_row, is_right) {
     last show_round(number, shown_row, bottle, scented) returned _
       and counted == old stairs
       and number == counted.rounds + 1
@@ -245,7 +245,7 @@ fn play_round(
   // The pick is asked for after the round is shown, and a pick that's entered counts once.
   claim before read_pick(_, _) { show_round returned _ and read_pick never called }
   claim if succeeds {
-    Staircase.record.calls.size == (if result is :pick(_) { 1 } else { 0 })
+    Staircase.count_answer.calls.size == (if result is :pick(_) { 1 } else { 0 })
       and last read_pick returned entered
       and result == entered
   }
@@ -253,7 +253,7 @@ fn play_round(
   // Nothing else changes the staircase, or writes to the screen.
   claim if succeeds {
     if result is :pick(_) {
-      last Staircase.record(counted, _, _) returned _ and stairs == counted
+      last Staircase.count_answer(counted, _, _) returned _ and stairs == counted
     } else {
       stairs == old stairs
     }
@@ -277,7 +277,7 @@ fn play_round(
   // With a record, an answer only counts once it's saved, just as it was shown and entered. Nothing
   // is shown in between.
   claim (recorder is none) == (old recorder is none) and Recorder.save.calls.size <= 1
-  claim before Staircase.record(_, _, _) { old recorder is none or Recorder.save returned _ }
+  claim before Staircase.count_answer(_, _, _) { old recorder is none or Recorder.save returned _ }
   claim before Recorder.save(_, round) {
     last show_round(_, _, bottle, scented) returned _
       and last read_pick returned entered
@@ -292,7 +292,7 @@ fn play_round(
   // stronger bottle, and only a second right answer in a row is followed by less.
   claim if succeeds {
     (smelled, next) = (row.strengths[old stairs.bottle], row.strengths[stairs.bottle])
-    if Staircase.record(is_right: false) called {
+    if Staircase.count_answer(is_right: false) called {
       next > smelled or every strength in row.strengths { strength <= next }
     } else {
       next == smelled or (next < smelled and result is :pick(_) and old stairs.streak > 0)

@@ -26,7 +26,7 @@ claim never uses GoMath except [normal.score]
 // for a fix or from a record.
 claim never uses bench.show_round except [bench.play_round]
 
-claim never uses Staircase.record except [
+claim never uses Staircase.count_answer except [
   bench.play_round,
   bench.fix_pick,
   record.Sitting.replay,

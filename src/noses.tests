@@ -23,7 +23,7 @@ fn Nose.is_right(self, strength: F64, edit rng: random.Rng) -> Bool {
 fn Nose.play(self, row: Row, edit rng: random.Rng) -> Staircase {
   var stairs = Staircase.new(row)
   while not stairs.is_over() {
-    stairs.record(row, @is_right(row.strengths[stairs.bottle], edit rng))
+    stairs.count_answer(row, @is_right(row.strengths[stairs.bottle], edit rng))
   }
 
   stairs
@@ -184,7 +184,7 @@ test "a nose that gives out partway is seldom told ten times its fresh threshold
     while not stairs.is_over() {
       strength = row.strengths[stairs.bottle]
       is_fresh = stairs.rounds < fresh_rounds
-      stairs.record(
+      stairs.count_answer(
         row,
         if is_fresh { nose.is_right(strength, edit rng) } else { rng.below(3) == 0 },
       )
@@ -221,7 +221,7 @@ test "fewer than 1 in 100 guessers ever seem to beat luck, on any row, even for 
   for _ in 0..30_000 {
     var stairs = Staircase.new(row)
     while not stairs.is_over() and looks_like_guessing(stairs.tallies) {
-      stairs.record(row, rng.below(3) == 0)
+      stairs.count_answer(row, rng.below(3) == 0)
     }
 
     if not looks_like_guessing(stairs.tallies) { lucky += 1 }
@@ -246,7 +246,7 @@ test "fewer than 1 in 100 guessers get a combined threshold, even by asking afte
     while outcomes.size < 20 and combine(outcomes) is none {
       var stairs = Staircase.new(row)
       while not stairs.is_over() and not (is_spared and is_near_guessing(stairs)) {
-        stairs.record(row, rng.below(3) == 0)
+        stairs.count_answer(row, rng.below(3) == 0)
       }
 
       outcomes.push(Outcome { row, verdict: judge(row, stairs) })

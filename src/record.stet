@@ -56,12 +56,12 @@ const byte_order_mark = "\u{feff}"
 // This takes bytes, since the notes needn't be in UTF-8.
 pub fn parse(contents: [u8]) -> List<Sitting> {
   // No damaged line is passed over.
-  claim if succeeds { add_line never failed }
+  claim if succeeds { read_line never failed }
 
   var sittings = List<Sitting>()
   var latest: Trial? = none  // the round that a fix would be for
   for index, line in (contents.strip_prefix(byte_order_mark) else contents).lines() {
-    add_line(edit sittings, edit latest, line) catch flaw {
+    read_line(edit sittings, edit latest, line) catch flaw {
       fail Damage { line_number: index + 1, flaw }
     }
   }
@@ -69,7 +69,7 @@ pub fn parse(contents: [u8]) -> List<Sitting> {
   sittings
 }
 
-fn add_line(edit sittings: List<Sitting>, edit latest: Trial?, line: [u8]) {
+fn read_line(edit sittings: List<Sitting>, edit latest: Trial?, line: [u8]) {
   claim if succeeds { Sitting.replay never failed and Sitting.fix never failed }
 
   words = line.words().list()
@@ -97,22 +97,22 @@ fn Sitting.replay(edit self, round: Round) {
     == (not (old @stairs).is_over() and round.strength == (old @row).strengths[old @stairs.bottle])
 
   // It then counts once, as it did at the bench, and nothing else changes the sitting.
-  claim before Staircase.record(counted, row, is_right) {
-    Staircase.record never called
+  claim before Staircase.count_answer(counted, row, is_right) {
+    Staircase.count_answer never called
       and counted == old @stairs
       and identical(row, old @row)
       and is_right == (round.pick == round.scented)
   }
 
   claim if succeeds {
-    last Staircase.record(counted, _, _) returned _ and @stairs == counted
+    last Staircase.count_answer(counted, _, _) returned _ and @stairs == counted
   }
 
   claim identical(@row, old @row) and @date == old @date
 
   if @stairs.is_over() { fail Flaw.after_end }
   if round.strength != @row.strengths[@stairs.bottle] { fail Flaw.wrong_strength }
-  @stairs.record(@row, round.pick == round.scented)
+  @stairs.count_answer(@row, round.pick == round.scented)
   @letters.push(Letters { scented: round.scented, pick: round.pick })
 }
 

@@ -55,7 +55,7 @@ pub fn Staircase.is_over(self) -> Bool {
 pub fn Staircase.is_stuck_at_weakest(self) -> Bool { @streak >= streak_to_give_up }
 pub fn Staircase.has_given_out(self) -> Bool { @lapses >= lapses_to_give_out }
 
-pub fn Staircase.record(edit self, row: Row, is_right: Bool) {
+pub fn Staircase.count_answer(edit self, row: Row, is_right: Bool) {
   require @tallies.size == row.strengths.size and @rounds < max_rounds
 
   claim never panics

@@ -15,14 +15,14 @@ pub fn Trial.score(self, row: Row, pick: Blotter) -> Staircase {
   claim result.tallies.size == row.strengths.size and result.rounds == @start.rounds + 1
 
   // It's the staircase from before the round, with this one answer counted.
-  claim before Staircase.record(counted, counted_row, is_right) {
+  claim before Staircase.count_answer(counted, counted_row, is_right) {
     counted == @start and identical(counted_row, row) and is_right == (pick == @scented)
   }
 
-  claim Staircase.record.calls.size == 1
-  claim last Staircase.record(counted, _, _) returned _ and result == counted
+  claim Staircase.count_answer.calls.size == 1
+  claim last Staircase.count_answer(counted, _, _) returned _ and result == counted
 
   var stairs = copy @start
-  stairs.record(row, pick == @scented)
+  stairs.count_answer(row, pick == @scented)
   stairs
 }

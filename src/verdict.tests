@@ -61,7 +61,7 @@ fn replay(sitting: model.Sitting) -> Verdict {
   var stairs = Staircase.new(row)
   for round in sitting.rounds {
     expect not stairs.is_over() and stairs.bottle == round.bottle
-    stairs.record(row, round.is_right)
+    stairs.count_answer(row, round.is_right)
   }
 
   expect stairs.is_over() == sitting.is_over() and stairs.turns == sitting.turns()
