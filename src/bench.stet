@@ -1,29 +1,16 @@
 // Leads the assistant through the rounds.
 import io
 import ./blotter { Blotter }
+import ./keyboard { Reply, read_pick, read_reply, was_fix_typed }
 import ./record { Round }
 import ./recording { Recorder }
-import ./row { Row, percent }
+import ./row { Row }
+import ./screen { show_round }
 import ./staircase { Staircase }
 import ./tally { max_rounds }
 import ./trial { Trial }
 
 const rounds_between_rests = 10
-
-const briefing = """
-  Keep this screen and the bottles out of the perfumer's sight.
-  In each round, dip three fresh blotters to the same depth, and hand them over
-  in the order A, B, C. The perfumer has to pick one, even if it's a guess.
-  Don't say whether it was right, and leave half a minute between rounds.
-  Type q to stop early.
-  To correct the last pick, type fix and the letter, as in fix C.
-
-  """
-
-const no_pick_to_fix = "There's no pick to fix.\n"
-
-// What the assistant can do with a round that's on the screen.
-type Reply = pick(Blotter) | fix(Blotter) | stop
 
 // Plays rounds from where the staircase stands, until the test is over or the assistant stops it.
 pub fn run_test(row: Row, rest_time: Duration, edit stairs: Staircase, edit recorder: Recorder?) {
@@ -92,7 +79,7 @@ pub fn run_test(row: Row, rest_time: Duration, edit stairs: Staircase, edit reco
   var input = io.stdin()
   var latest: Trial? = none  // Only a pick that was typed in this run can be fixed.
   var rested_after = 0       // A round that's shown again mustn't bring its rest back.
-  io.write_stdout("{briefing}It takes about 30 rounds, and never more than {max_rounds}.\n")
+  screen.show_briefing()
   while not stairs.is_over() {
     invariant is_as_played(stairs, old stairs) and is_last_answered(latest)
     invariant if latest is some(trial) { stairs.rounds == trial.start.rounds + 1 }
@@ -135,10 +122,6 @@ spec fn is_last_answered(trial: Trial?) -> Bool {
   }
 }
 
-spec fn was_fix_typed(pick: Blotter) -> Bool {
-  last ask returned reply and reply is some(typed) and parse_fix(typed) == pick
-}
-
 fn is_rest_due(rounds_played: Int, rested_after: Int) -> Bool {
   rounds_played > rested_after and rounds_played % rounds_between_rests == 0
 }
@@ -161,7 +144,7 @@ fn rest(
       and any Clock.monotonic() returned start { now - start >= time }
   }
 
-  claim if succeeds and not result { stairs.is_over() or last ask returned none }
+  claim if succeeds and not result { stairs.is_over() or last keyboard.ask returned none }
 
   // Only a fix of the latest round changes the staircase. One that ends the test ends the rest.
   claim stairs.tallies.size == row.strengths.size and (recorder is none) == (old recorder is none)
@@ -172,19 +155,20 @@ fn rest(
   claim if succeeds and result { not stairs.is_over() }
 
   // No fix is passed over.
-  claim if succeeds {
-    after parse_fix returned some(pick) { fix_pick(pick: pick) returned _ }
+  claim if succeeds and latest is not none {
+    after keyboard.parse_fix returned some(pick) { fix_pick(pick: pick) returned _ }
   }
 
   if time == 0s { return true }
 
   started = Clock.monotonic()
-  io.write_stdout("\nTime to rest for {in_words(time)}, in fresh air and away from the bottles.\n")
+  screen.show_rest(time)
   loop {
     invariant is_as_fixed(stairs, old stairs, latest) and not stairs.is_over()
 
-    reply = ask(edit input, "Press Enter when the rest is over. ") else return false
-    if parse_fix(reply) is some(pick) {
+    reply = read_reply(edit input, screen.rest_prompt, can_fix: latest is not none)
+    if reply is some(:stop) { return false }
+    if reply is some(:fix(pick)) {
       fix_pick(row, edit stairs, latest, pick, edit recorder)
       if stairs.is_over() { return false }
       continue
@@ -192,7 +176,7 @@ fn rest(
 
     left = time - (Clock.monotonic() - started)
     if left <= 0s { return true }
-    io.write_stdout("Not yet: {in_words(left)} to go.\n")
+    screen.show_time_left(left)
   }
 }
 
@@ -202,12 +186,6 @@ spec fn is_as_fixed(stairs: Staircase, start: Staircase, latest: Trial?) -> Bool
       or (is_last_answered(latest)
         and latest is some(trial)
         and stairs.rounds == trial.start.rounds + 1))
-}
-
-fn in_words(time: Duration) -> Text {
-  seconds = time.round_up(1s).seconds()
-  if seconds % 60 == 0 { return (seconds / 60).with_noun("minute", "minutes") }
-  seconds.with_noun("second", "seconds")
 }
 
 // Draws and shows a round. If the reply is a pick, the round counts, and becomes the latest.
@@ -322,12 +300,9 @@ fn fix_pick(
   pick: Blotter,
   edit recorder: Recorder?,
 ) {
-  // With no pick to fix, nothing changes.
-  claim if latest is none {
-    stairs == old stairs and Trial.score never called and Recorder.save_fix never called
-  }
+  require latest is not none
 
-  // Otherwise the staircase is what this pick would have led to, whatever was typed before.
+  // The staircase is what this pick would have led to, whatever was typed before.
   claim if succeeds and latest is some(trial) {
     last Trial.score(trial, row, pick) returned scored and stairs == scored
   }
@@ -338,79 +313,10 @@ fn fix_pick(
     old recorder is none or Recorder.save_fix(_, pick) returned _
   }
 
-  claim before io.write_stdout(_) { latest is none or Trial.score returned _ }
+  claim before io.write_stdout(_) { Trial.score returned _ }
 
-  trial = latest else return io.write_stdout(no_pick_to_fix)
+  trial = latest else panic("the keyboard only gives a fix if there's a pick")
   if edit recorder is some(saver) { saver.save_fix(pick) }
   stairs = trial.score(row, pick)
-  io.write_stdout("Round {stairs.rounds}'s pick is now {pick.letter}.\n")
-}
-
-fn show_round(number: Int, row: Row, bottle: Int, scented: Blotter) {
-  require 0 <= bottle < row.strengths.size
-
-  // The screen has this bottle's number and strength, and the other two blotters get none of it.
-  claim if succeeds {
-    (dipped, others) = match scented {
-      :a => ("A", "B and C")
-      :b => ("B", "A and C")
-      :c => ("C", "A and B")
-    }
-
-    io.printed()
-      == "\nRound {number}: dip {dipped} in bottle {bottle + 1} ".bytes
-        + "({percent(row.strengths[bottle])}), and {others} in plain solvent.\n".bytes
-  }
-
-  plain = Blotter.all.filter(blotter => blotter != scented).map(blotter => blotter.letter)
-  io.write_stdout("\nRound {number}: dip {scented.letter} in {row.label(bottle)}, ")
-  io.write_stdout("and {plain.join(" and ")} in plain solvent.\n")
-}
-
-// Asks until it gets a reply that it can use, so that a stray key never counts as a miss.
-fn read_pick(edit input: io.Reader, can_fix: Bool) -> Reply {
-  // The result is what the latest reply says.
-  claim if succeeds {
-    last ask returned reply and match result {
-      :pick(pick) => reply is some(typed) and typed == pick.name
-      :fix(pick) => reply is some(typed) and parse_fix(typed) == pick and can_fix
-      :stop => reply is none
-    }
-  }
-
-  loop {
-    reply = ask(edit input, "Which did the perfumer pick? ") else return :stop
-    if Blotter.from_name(reply) is some(pick) { return :pick(pick) }
-    match parse_fix(reply) {
-      some(pick) if can_fix => return :fix(pick)
-      some(_) => io.write_stdout(no_pick_to_fix)
-      none => io.write_stdout("Type A, B or C, or q to stop.\n")
-    }
-  }
-}
-
-// Returns the new pick in a reply such as "fix c".
-fn parse_fix(reply: Str) -> Blotter? {
-  ["fix", letter] = reply.words().list() else return none
-  Blotter.from_name(letter)
-}
-
-// Returns the reply in lower case, or none for q or the end of the input.
-fn ask(edit input: io.Reader, prompt: Str) -> Text? {
-  // The reply is the one line that was read.
-  claim io.Reader.read_line.calls.size <= 1
-  claim if succeeds {
-    last io.Reader.read_line returned line and match line {
-      some(typed) => {
-        reply = typed.trim().lower_ascii().utf8_lossy()
-        if reply == "q" { result is none } else { result == reply }
-      }
-      none => result is none
-    }
-  }
-
-  io.write_stdout(prompt)
-  line = try input.read_line()
-  reply = line.trim().lower_ascii().utf8_lossy()
-  if reply == "q" { none } else { reply }
+  screen.show_fix(stairs.rounds, pick)
 }

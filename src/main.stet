@@ -16,6 +16,7 @@ import ./recording { Recorder, Refusal }
 import ./repeating { find_originals }
 import ./report
 import ./row { Row, Strength }
+import ./screen
 import ./staircase { Staircase }
 import ./verdict { judge }
 
@@ -24,7 +25,7 @@ claim never uses GoMath except [normal.score]
 
 // Rounds are only shown and counted by the function that claims to do it fairly, or counted again
 // for a fix or from a record.
-claim never uses bench.show_round except [bench.play_round]
+claim never uses screen.show_round except [bench.play_round]
 
 claim never uses Staircase.count_answer except [
   bench.play_round,
