@@ -1,16 +1,15 @@
 // Leads the assistant through the rounds.
 import io
 import ./blotter { Blotter }
-import ./keyboard { Reply, read_pick, read_reply, was_fix_typed }
+import ./keyboard { Reply, read_pick, was_fix_typed }
 import ./record { Round }
 import ./recording { Recorder }
+import ./resting { Rest, is_rest_due }
 import ./row { Row }
 import ./screen { show_round }
 import ./staircase { Staircase }
 import ./tally { max_rounds }
 import ./trial { Trial }
-
-const rounds_between_rests = 10
 
 // Plays rounds from where the staircase stands, until the test is over or the assistant stops it.
 pub fn run_test(row: Row, rest_time: Duration, edit stairs: Staircase, edit recorder: Recorder?) {
@@ -122,12 +121,8 @@ spec fn is_last_answered(trial: Trial?) -> Bool {
   }
 }
 
-fn is_rest_due(rounds_played: Int, rested_after: Int) -> Bool {
-  rounds_played > rested_after and rounds_played % rounds_between_rests == 0
-}
-
-// Returns false if the assistant stops the test, or a fix ends it. This waits for Enter and doesn't
-// sleep, so that keys that are pressed during the rest can't be taken for the next round's pick.
+// Has a whole rest, and takes any fixes during it. Returns false if the assistant stops the test,
+// or a fix ends it.
 fn rest(
   time: Duration,
   row: Row,
@@ -161,22 +156,17 @@ fn rest(
 
   if time == 0s { return true }
 
-  started = Clock.monotonic()
-  screen.show_rest(time)
+  pause = Rest.begin(time)
   loop {
     invariant is_as_fixed(stairs, old stairs, latest) and not stairs.is_over()
 
-    reply = read_reply(edit input, screen.rest_prompt, can_fix: latest is not none)
-    if reply is some(:stop) { return false }
-    if reply is some(:fix(pick)) {
-      fix_pick(row, edit stairs, latest, pick, edit recorder)
-      if stairs.is_over() { return false }
-      continue
+    match pause.wait(edit input, can_fix: latest is not none) {
+      :rested => return true
+      :fix(pick) => fix_pick(row, edit stairs, latest, pick, edit recorder)
+      :stop => return false
     }
 
-    left = time - (Clock.monotonic() - started)
-    if left <= 0s { return true }
-    screen.show_time_left(left)
+    if stairs.is_over() { return false }
   }
 }
 
