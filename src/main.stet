@@ -11,12 +11,13 @@ import ./bench
 import ./combining { Outcome, combine }
 import ./go_math { GoMath }
 import ./normal { BadScore }
-import ./record { Damage }
+import ./record { Damage, Entry }
 import ./recording { Recorder, Refusal }
 import ./repeating { find_originals }
 import ./report
 import ./row { Row, Strength }
 import ./screen
+import ./sitting { Sitting }
 import ./staircase { Staircase }
 import ./verdict { judge }
 
@@ -26,14 +27,9 @@ claim never uses GoMath except [normal.score]
 // Rounds are only shown and counted by the function that claims to do it fairly, or counted again
 // for a fix or from a record.
 claim never uses screen.show_round except [bench.play_round]
-
-claim never uses Staircase.count_answer except [
-  bench.play_round,
-  bench.fix_pick,
-  record.Sitting.replay,
-  record.Sitting.fix,
-]
-
+claim never uses Staircase.count_answer except [Sitting.answer]
+claim never uses Sitting.answer except [bench.play_round, record.replay_round, Sitting.fix]
+claim never uses Sitting.fix except [bench.fix_pick, record.replay_fix]
 claim never uses bench.play_round except [bench.run_test]
 claim never uses bench.fix_pick except [bench.run_test]
 
@@ -67,48 +63,46 @@ fn Options.row(self) -> Row {
 }
 
 // Returns whether the threshold was found.
-fn run(row: Row, rest_time: Duration, start: Staircase, take recorder: Recorder?) -> Bool {
-  require start.tallies.size == row.strengths.size
-
+fn run(start: Sitting, rest_time: Duration, take recorder: Recorder?) -> Bool {
   // There's one test, and it goes on from the answers that it starts with.
-  claim before bench.run_test(played_row, rest, stairs, given) {
+  claim before bench.run_test(sitting, rest, given) {
     bench.run_test never called
-      and identical(played_row, row)
+      and identical(sitting.row, start.row)
       and rest == rest_time
-      and stairs == start
+      and sitting.stairs == start.stairs
       and (given is none) == (old recorder is none)
   }
 
   // There's one result, and it's about the rounds as that test left them.
   claim before conclude(judged_row, stairs) {
     conclude never called
-      and identical(judged_row, row)
-      and last bench.run_test(_, _, played, _) returned _
-      and stairs == played
+      and identical(judged_row, start.row)
+      and last bench.run_test(played, _, _) returned _
+      and stairs == played.stairs
   }
 
   claim if succeeds { last conclude returned was_found and result == was_found }
   claim never uses Stdout except [bench.run_test, conclude]
 
-  var stairs = copy start
-  bench.run_test(row, rest_time, edit stairs, edit recorder)
-  conclude(row, stairs)
+  var sitting = copy start
+  sitting.settle()  // Only a pick that's typed in this run can be fixed.
+  bench.run_test(edit sitting, rest_time, edit recorder)
+  conclude(sitting.row, sitting.stairs)
 }
 
 // Goes on with a record's last sitting, and returns whether the threshold was found.
 fn resume(path: Path, rest_time: Duration) -> Bool {
-  // The test is recorded, and takes up the row and the staircase that the record's rounds led to.
-  claim before run(row, _, start, recorder) {
-    last record.parse returned sittings
-      and sittings.last() is some(sitting)
-      and identical(row, sitting.row)
-      and start == sitting.stairs
+  // The test is recorded, and takes up the sitting just as the record's rounds left it.
+  claim before run(start, _, recorder) {
+    last record.parse returned entries
+      and entries.last() is some(entry)
+      and identical(start, entry.sitting)
       and recorder is not none
   }
 
   (recorder, number, sitting) = recording.resume(path)
   announce_resuming(number, sitting.stairs.rounds)
-  run(sitting.row, rest_time, sitting.stairs, recorder)
+  run(sitting, rest_time, recorder)
 }
 
 fn announce_resuming(number: Int, rounds: Int) {
@@ -151,20 +145,20 @@ fn report_on(path: Path) -> Bool {
 
   // Each sitting is judged by the function that judges a test at the bench.
   claim before judge(row, stairs) {
-    last record.parse returned sittings
-      and sittings.get(judge.calls.size) is some(sitting)
-      and identical(row, sitting.row)
-      and stairs == sitting.stairs
+    last record.parse returned entries
+      and entries.get(judge.calls.size) is some(entry)
+      and identical(row, entry.sitting.row)
+      and stairs == entry.sitting.stairs
   }
 
   // What's combined is every sitting's row and verdict, once each.
   claim before combine(outcomes) {
-    last record.parse returned sittings and are_as_judged(outcomes, sittings)
+    last record.parse returned entries and are_as_judged(outcomes, entries)
   }
 
   // Just those that were found to repeat another are marked to be left out.
   claim before find_originals(searched) {
-    last record.parse returned sittings and identical(searched, sittings[..])
+    last record.parse returned entries and identical(searched, entries[..])
   }
 
   claim before combine(outcomes) {
@@ -180,29 +174,29 @@ fn report_on(path: Path) -> Bool {
   // A damaged record gets no part of a report.
   claim before io.write_stdout(_) { record.parse returned _ }
 
-  sittings = record.parse(io.read(path))
-  originals = find_originals(sittings)
+  entries = record.parse(io.read(path))
+  originals = find_originals(entries)
   var outcomes = List<Outcome>()
-  for index, sitting in sittings {
-    invariant are_as_judged(outcomes, sittings[..index])
+  for index, entry in entries {
+    invariant are_as_judged(outcomes, entries[..index])
     invariant are_marked(outcomes, originals[..index])
 
-    verdict = judge(sitting.row, sitting.stairs)
+    verdict = judge(entry.sitting.row, entry.sitting.stairs)
     original = originals[index]
-    io.write_stdout(report.entry(index, sitting, verdict, original))
-    outcomes.push(Outcome { row: sitting.row, verdict, is_repeat: original is not none })
+    io.write_stdout(report.sitting_result(index, entry, verdict, original))
+    outcomes.push(Outcome { row: entry.sitting.row, verdict, is_repeat: original is not none })
   }
 
   combined = combine(outcomes)
-  io.write_stdout(report.combined_conclusion(combined, sittings.size))
+  io.write_stdout(report.combined_conclusion(combined, entries.size))
   combined is not none
 }
 
-spec fn are_as_judged(outcomes: [Outcome], sittings: [record.Sitting]) -> Bool {
-  outcomes.size == sittings.size
-    and judge.calls.size == sittings.size
+spec fn are_as_judged(outcomes: [Outcome], entries: [Entry]) -> Bool {
+  outcomes.size == entries.size
+    and judge.calls.size == entries.size
     and every at, outcome in outcomes {
-      identical(outcome.row, sittings[at].row) and judge.calls[at].result == outcome.verdict
+      identical(outcome.row, entries[at].sitting.row) and judge.calls[at].result == outcome.verdict
     }
 }
 
@@ -216,7 +210,7 @@ fn carry_out(options: Options, row: Row) -> Bool {
   if options.report is some(file) { return report_on(file.path()) }
   if options.resume is some(file) { return resume(file.path(), options.rest) }
   recorder = if options.record is some(file) { recording.begin(file.path(), row) } else { none }
-  run(row, options.rest, Staircase.new(row), recorder)
+  run(Sitting.new(row), options.rest, recorder)
 }
 
 fn main() -> u8 {
@@ -241,18 +235,19 @@ fn main() -> u8 {
   claim report_on never called or (result == 1) == (report_on returned false)
 
   // The test has the rests on the command line, and is recorded if that asks.
-  claim before run(_, rest_time, _, recorder) {
+  claim before run(_, rest_time, recorder) {
     last cli.read<Options> returned options
       and rest_time == options.rest
       and (recorder is none) == (options.record is none and options.resume is none)
   }
 
   // Unless it's resumed, it's of the row on the command line, and starts with no answers.
-  claim before run(row, _, start, _) {
+  claim before run(start, _, _) {
     last cli.read<Options> returned options
       and if options.resume is none {
-        start == Staircase.new(row)
-          and (options.strengths.is_empty() or is_permutation(row.strengths, options.strengths))
+        start.stairs == Staircase.new(start.row)
+          and (options.strengths.is_empty()
+            or is_permutation(start.row.strengths, options.strengths))
       }
   }
 

@@ -7,20 +7,10 @@
 import time { Date }
 import ./blotter { Blotter }
 import ./row { Row, Strength }
-import ./staircase { Staircase }
-import ./trial { Trial }
+import ./sitting { Round, Sitting }
 
-// A sitting as its rounds have left it.
-pub type Sitting {
-  pub readonly date: Date,
-  pub readonly row: Row,
-  pub readonly stairs: Staircase,
-  pub readonly letters: List<Letters> = [],  // each round's, after its fixes
-}
-  claim @stairs.tallies.size == @row.strengths.size
-
-pub data Letters { scented: Blotter, pick: Blotter }
-pub data Round { strength: Strength, scented: Blotter, pick: Blotter }
+// A sitting as its lines have left it.
+pub data Entry { date: Date, sitting: Sitting }
 
 pub table Flaw    | message: LogLine {
   bad_sitting     | "a sitting needs a date and its row, strongest first"
@@ -45,8 +35,8 @@ pub fn sitting_line(date: Date, row: Row) -> Text {
   "sitting {date} {row.strengths.map(strength => strength.without_exponent()).join(" ")}"
 }
 
-pub fn Round.line(self) -> Text {
-  "{@strength.without_exponent()} {@scented.letter} {@pick.letter}"
+pub fn round_line(strength: Strength, round: Round) -> Text {
+  "{strength.without_exponent()} {round.scented.letter} {round.pick.letter}"
 }
 
 pub fn fix_line(pick: Blotter) -> Text { "fix {pick.letter}" }
@@ -54,98 +44,92 @@ pub fn fix_line(pick: Blotter) -> Text { "fix {pick.letter}" }
 const byte_order_mark = "\u{feff}"
 
 // This takes bytes, since the notes needn't be in UTF-8.
-pub fn parse(contents: [u8]) -> List<Sitting> {
+pub fn parse(contents: [u8]) -> List<Entry> {
   // No damaged line is passed over.
   claim if succeeds { read_line never failed }
 
-  var sittings = List<Sitting>()
-  var latest: Trial? = none  // the round that a fix would be for
+  var entries = List<Entry>()
   for index, line in (contents.strip_prefix(byte_order_mark) else contents).lines() {
-    read_line(edit sittings, edit latest, line) catch flaw {
-      fail Damage { line_number: index + 1, flaw }
-    }
+    read_line(edit entries, line) catch flaw { fail Damage { line_number: index + 1, flaw } }
   }
 
-  sittings
+  entries
 }
 
-fn read_line(edit sittings: List<Sitting>, edit latest: Trial?, line: [u8]) {
-  claim if succeeds { Sitting.replay never failed and Sitting.fix never failed }
+fn read_line(edit entries: List<Entry>, line: [u8]) {
+  claim if succeeds { replay_round never failed and replay_fix never failed }
 
   words = line.words().list()
   if words.is_empty() or line.starts_with("#") { return }
 
   if words[0] == "sitting".bytes {
-    sittings.push(parse_sitting(words[1..]) else fail Flaw.bad_sitting)
-    latest = none
+    // No fix can reach an earlier sitting, so a long record needn't keep what one would take.
+    if edit entries.last() is some(earlier) { earlier.sitting.settle() }
+    entries.push(parse_sitting(words[1..]) else fail Flaw.bad_sitting)
   } else if words[0] == "fix".bytes {
     pick = parse_fix(words[1..]) else fail Flaw.bad_fix
-    edit sitting = sittings.last() else fail Flaw.nothing_to_fix
-    sitting.fix(latest else fail Flaw.nothing_to_fix, pick)
+    edit entry = entries.last() else fail Flaw.nothing_to_fix
+    replay_fix(edit entry.sitting, pick)
   } else {
-    round = parse_round(words) else fail Flaw.bad_round
-    edit sitting = sittings.last() else fail Flaw.before_sittings
-    latest = Trial { start: sitting.stairs, scented: round.scented }
-    sitting.replay(round)
+    (strength, round) = parse_round(words) else fail Flaw.bad_round
+    edit entry = entries.last() else fail Flaw.before_sittings
+    replay_round(edit entry.sitting, strength, round)
   }
 }
 
-// Counts a round on the same staircase that a test uses, so that the two can't disagree.
-fn Sitting.replay(edit self, round: Round) {
+fn replay_round(edit sitting: Sitting, strength: Strength, round: Round) {
   // A round is accepted just if the test would have called for it.
+  spec start = old sitting
   claim succeeds
-    == (not (old @stairs).is_over() and round.strength == (old @row).strengths[old @stairs.bottle])
+    == (not start.stairs.is_over() and strength == start.row.strengths[start.stairs.bottle])
 
   // It then counts once, as it did at the bench, and nothing else changes the sitting.
-  claim before Staircase.count_answer(counted, row, is_right) {
-    Staircase.count_answer never called
-      and counted == old @stairs
-      and identical(row, old @row)
-      and is_right == (round.pick == round.scented)
+  claim before Sitting.answer(answered, counted) {
+    Sitting.answer never called and identical(answered, start) and counted == round
   }
 
   claim if succeeds {
-    last Staircase.count_answer(counted, _, _) returned _ and @stairs == counted
+    last Sitting.answer(answered, _) returned _ and identical(sitting, answered)
   }
 
-  claim identical(@row, old @row) and @date == old @date
+  claim identical(sitting.row, start.row)
 
-  if @stairs.is_over() { fail Flaw.after_end }
-  if round.strength != @row.strengths[@stairs.bottle] { fail Flaw.wrong_strength }
-  @stairs.count_answer(@row, round.pick == round.scented)
-  @letters.push(Letters { scented: round.scented, pick: round.pick })
+  if sitting.stairs.is_over() { fail Flaw.after_end }
+  if strength != sitting.next_strength() { fail Flaw.wrong_strength }
+  sitting.answer(round)
 }
 
-fn Sitting.fix(edit self, trial: Trial, pick: Blotter) {
-  // A fix is accepted just if the sitting isn't over, and then counts as it did at the bench.
-  claim succeeds == (not (old @stairs).is_over())
+fn replay_fix(edit sitting: Sitting, pick: Blotter) {
+  // A fix is accepted just if the sitting has a pick to fix and isn't over.
+  spec start = old sitting
+  claim succeeds == (start.can_fix() and not start.stairs.is_over())
+
+  // It then counts as it did at the bench, and nothing else changes the sitting.
+  claim before Sitting.fix(fixed, new_pick) { identical(fixed, start) and new_pick == pick }
   claim if succeeds {
-    last Trial.score(trial, old @row, pick) returned scored and @stairs == scored
+    last Sitting.fix(fixed, _) returned _ and identical(sitting, fixed)
   }
 
-  claim identical(@row, old @row) and @date == old @date
+  claim identical(sitting.row, start.row)
 
-  if @stairs.is_over() { fail Flaw.fix_after_end }
-  @stairs = trial.score(@row, pick)
-  @letters[trial.start.rounds].pick = pick
+  if not sitting.can_fix() { fail Flaw.nothing_to_fix }
+  if sitting.stairs.is_over() { fail Flaw.fix_after_end }
+  sitting.fix(pick)
 }
 
-fn parse_sitting(words: [[u8]]) -> Sitting? {
+fn parse_sitting(words: [[u8]]) -> Entry? {
   date = try Date.parse(try words.first())
   var strengths = List<Strength>()
   for word in words[1..] { strengths.push(try parse_strength(word)) }
   row = Row.of(strengths) catch _ { return none }
   if row.strengths != strengths { return none }
-  Sitting { date, row, stairs: Staircase.new(row) }
+  Entry { date, sitting: Sitting.new(row) }
 }
 
-fn parse_round(words: [[u8]]) -> Round? {
+fn parse_round(words: [[u8]]) -> (Strength, Round)? {
   [strength, scented, pick] = words else return none
-  Round {
-    strength: try parse_strength(strength),
-    scented: try parse_blotter(scented),
-    pick: try parse_blotter(pick),
-  }
+  round = Round { scented: try parse_blotter(scented), pick: try parse_blotter(pick) }
+  (try parse_strength(strength), round)
 }
 
 fn parse_fix(words: [[u8]]) -> Blotter? {

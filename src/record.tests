@@ -1,13 +1,14 @@
 import ./helpers { after }
+import ./staircase { Staircase }
 
 const start = "sitting 2027-01-04 1 0.1 0.01\n"
 
 test "each sitting has its own date, row and answers" {
-  sittings = parse("{start}0.1 B B\n0.1 C A\n1 A A\nsitting 2026-02-28 5 0.5\n")
-  expect sittings.map(sitting => "{sitting.date}") == ["2027-01-04", "2026-02-28"]
-  expect sittings.map(sitting => sitting.row.strengths.size) == [3, 2]
-  expect sittings[0].stairs == after("+-+", Row.of([1.0, 0.1, 0.01]))
-  expect sittings[1].stairs == after("", Row.of([5.0, 0.5]))
+  entries = parse("{start}0.1 B B\n0.1 C A\n1 A A\nsitting 2026-02-28 5 0.5\n")
+  expect entries.map(entry => "{entry.date}") == ["2027-01-04", "2026-02-28"]
+  expect entries.map(entry => entry.sitting.row.strengths.size) == [3, 2]
+  expect entries[0].sitting.stairs == after("+-+", Row.of([1.0, 0.1, 0.01]))
+  expect entries[1].sitting.stairs == after("", Row.of([5.0, 0.5]))
 }
 
 test "a record may have no sitting" {
@@ -22,7 +23,8 @@ test "notes, and an editor's habits, make no difference" {
     concat(["sitting  2027-01-04\t1.0 0.1 1e-2 \n0.10 B B \n .1  C A\n"]),
   )
 
-  expect parse(contents).map(sitting => sitting.stairs) == [after("+-", Row.of([1.0, 0.1, 0.01]))]
+  expect parse(contents).map(entry => entry.sitting.stairs)
+    == [after("+-", Row.of([1.0, 0.1, 0.01]))]
 }
 
 test "a sitting needs a real date and a valid row, strongest first" {
@@ -70,7 +72,7 @@ test "a fix takes the place of the last pick, and of no other" {
     ("0.1 B B\n0.1 C C\nfix A\n\n# sorry\n fix  C \r\n0.01 A B\nfix C\n", "++-"),
   )
 
-  expect parse("{start}{lines}")[0].stairs == after(answers, Row.of([1.0, 0.1, 0.01]))
+  expect parse("{start}{lines}")[0].sitting.stairs == after(answers, Row.of([1.0, 0.1, 0.01]))
 }
 
 test "a fix needs one capital letter" {
@@ -87,7 +89,7 @@ test "a fix needs a round in its own sitting" {
 test "a pick that ended its sitting stands, even if it came from a fix" {
   ending = each("\n1 B A", "1 B B\nfix A")
   contents = "sitting 2027-01-04 1 0.1\n1 A B\n1 C A\n1 C B\n{ending}\n"
-  expect parse(contents)[0].stairs.is_over()
+  expect parse(contents)[0].sitting.stairs.is_over()
   expect parse("{contents}fix B\n") fails Damage { line_number: 7, flaw: :fix_after_end }
 }
 
@@ -106,8 +108,8 @@ test "any row and round read back just as they were written" (
   distinct.dedup()
   row = Row.of(distinct)
   date = Date.parse("2027-01-04") else panic("that's a date")
-  round = Round { strength: row.strengths[Staircase.new(row).bottle], scented, pick }
-  [sitting] = parse("{sitting_line(date, row)}\n{round.line()}") else panic("there's one sitting")
-  expect sitting.date == date and sitting.row.strengths == row.strengths
-  expect sitting.stairs == after(if pick == scented { "+" } else { "-" }, row)
+  line = round_line(row.strengths[Staircase.new(row).bottle], Round { scented, pick })
+  [entry] = parse("{sitting_line(date, row)}\n{line}") else panic("there's one sitting")
+  expect entry.date == date and entry.sitting.row.strengths == row.strengths
+  expect entry.sitting.stairs == after(if pick == scented { "+" } else { "-" }, row)
 }

@@ -2,9 +2,10 @@
 import io
 import system
 import zone
-import ./record { Round, Sitting }
-import ./row { Row }
 import ./blotter { Blotter }
+import ./record { Entry }
+import ./row { Row, Strength }
+import ./sitting { Round, Sitting }
 
 // Other tests are kept out of the record until this is dropped. `contents` is what the record holds
 // if nothing else has changed it.
@@ -34,41 +35,41 @@ pub fn resume(path: Path) -> (Recorder, Int, Sitting) {
   claim never uses io.Appender.add
   claim if succeeds {
     (_, number, sitting) = result
-    last record.parse returned sittings
-      and number == sittings.size
-      and sittings.last() is some(latest)
-      and identical(sitting, latest)
+    last record.parse returned entries
+      and number == entries.size
+      and entries.last() is some(latest)
+      and identical(sitting, latest.sitting)
       and not sitting.stairs.is_over()
   }
 
   if io.stat(path) is none { fail io.error(path, :missing) }  // Opening it would create it.
-  var (recorder, sittings) = open(path)
-  sitting = sittings.last() else fail Refusal.no_sitting
+  var (recorder, entries) = open(path)
+  sitting = entries.last()?.sitting else fail Refusal.no_sitting
   if sitting.stairs.is_over() { fail Refusal.over }
 
   // A test that was killed while it saved may have left an answer that's not yet on the disk.
   recorder.log.sync()
-  (recorder, sittings.size, sitting)
+  (recorder, entries.size, sitting)
 }
 
 // Takes the record before it reads it, so that no other test can add to it in between.
-fn open(path: Path) -> (Recorder, List<Sitting>) {
+fn open(path: Path) -> (Recorder, List<Entry>) {
   log = io.open_appender(path, wait: 0s) catch io.Error { reason: :busy, .. } {
     fail Refusal.in_use
   }
 
   contents = log.file.read_all()
-  sittings = record.parse(contents)
-  (Recorder { log, contents }, sittings)
+  entries = record.parse(contents)
+  (Recorder { log, contents }, entries)
 }
 
-pub fn Recorder.save(edit self, round: Round) {
+pub fn Recorder.save(edit self, strength: Strength, round: Round) {
   claim Recorder.add_line.calls.size <= 1
   claim if succeeds {
-    last Recorder.add_line(_, line) returned _ and line == round.line()
+    last Recorder.add_line(_, line) returned _ and line == record.round_line(strength, round)
   }
 
-  @add_line(round.line())
+  @add_line(record.round_line(strength, round))
 }
 
 // The round's own line stays as it is, since nothing that's in a record may be changed.

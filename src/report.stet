@@ -2,7 +2,7 @@
 import unicode
 import ./combining { Combined }
 import ./finding { Finding }
-import ./record { Sitting }
+import ./record { Entry }
 import ./row { Row, percent }
 import ./staircase { Staircase }
 import ./tally { Tally }
@@ -75,14 +75,14 @@ fn plausible_range(finding: Finding) -> Text {
 
 // Returns one sitting's part of the report on a record. `original` is the index of the first
 // sitting that it repeats.
-pub fn entry(index: Int, sitting: Sitting, verdict: Verdict, original: Int?) -> Text {
-  rounds = sitting.stairs.rounds.with_noun("round", "rounds")
+pub fn sitting_result(index: Int, entry: Entry, verdict: Verdict, original: Int?) -> Text {
+  rounds = entry.sitting.stairs.rounds.with_noun("round", "rounds")
   note: Text = match original {
     some(first) => "Not counted: it repeats sitting {first + 1}.\n"
     none => ""
   }
 
-  "Sitting {index + 1}, {sitting.date}, {rounds}\n{conclusion(verdict)}{note}\n"
+  "Sitting {index + 1}, {entry.date}, {rounds}\n{conclusion(verdict)}{note}\n"
 }
 
 pub fn combined_conclusion(combined: Combined?, sittings: Size) -> Text {

@@ -130,6 +130,6 @@ test "two tests that start at once never mix their lines" with scenarios {
     played = outcomes.count(outcome => outcome.exit_code == 1)
     refused = outcomes.count(outcome => is_refusal(outcome, "another test is using"))
     expect played >= 1 and played + refused == outcomes.size
-    expect record.parse(saved()).map(sitting => sitting.stairs.rounds) == List.filled(played, 2)
+    expect record.parse(saved()).map(entry => entry.sitting.stairs.rounds) == List.filled(played, 2)
   })
 }
