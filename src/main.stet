@@ -7,7 +7,7 @@
 import cli
 import io
 import zone
-import ./bench
+import ./bench { Bench }
 import ./combining { Outcome, combine }
 import ./go_math { GoMath }
 import ./normal { BadScore }
@@ -26,12 +26,12 @@ claim never uses GoMath except [normal.score]
 
 // Rounds are only shown and counted by the function that claims to do it fairly, or counted again
 // for a fix or from a record.
-claim never uses screen.show_round except [bench.play_round]
+claim never uses screen.show_round except [Bench.play_round]
 claim never uses Staircase.count_answer except [Sitting.answer]
-claim never uses Sitting.answer except [bench.play_round, record.replay_round, Sitting.fix]
-claim never uses Sitting.fix except [bench.fix_pick, record.replay_fix]
-claim never uses bench.play_round except [bench.run_test]
-claim never uses bench.fix_pick except [bench.run_test]
+claim never uses Sitting.answer except [Bench.play_round, record.replay_round, Sitting.fix]
+claim never uses Sitting.fix except [Bench.fix_pick, record.replay_fix]
+claim never uses Bench.play_round except [Bench.run_test]
+claim never uses Bench.fix_pick except [Bench.run_test]
 
 // No file is changed, except by adding a line to the end of a record.
 claim never uses files except [files.read, io.open_appender, io.Appender.add, io.Appender.sync]
@@ -65,29 +65,28 @@ fn Options.row(self) -> Row {
 // Returns whether the threshold was found.
 fn run(start: Sitting, rest_time: Duration, take recorder: Recorder?) -> Bool {
   // There's one test, and it goes on from the answers that it starts with.
-  claim before bench.run_test(sitting, rest, given) {
-    bench.run_test never called
-      and identical(sitting.row, start.row)
+  claim before Bench.run_test(bench, rest) {
+    Bench.run_test never called
+      and identical(bench.sitting.row, start.row)
       and rest == rest_time
-      and sitting.stairs == start.stairs
-      and (given is none) == (old recorder is none)
+      and bench.sitting.stairs == start.stairs
+      and (bench.recorder is none) == (old recorder is none)
   }
 
   // There's one result, and it's about the rounds as that test left them.
   claim before conclude(judged_row, stairs) {
     conclude never called
       and identical(judged_row, start.row)
-      and last bench.run_test(played, _, _) returned _
-      and stairs == played.stairs
+      and last Bench.run_test(played, _) returned _
+      and stairs == played.sitting.stairs
   }
 
   claim if succeeds { last conclude returned was_found and result == was_found }
-  claim never uses Stdout except [bench.run_test, conclude]
+  claim never uses Stdout except [Bench.run_test, conclude]
 
-  var sitting = copy start
-  sitting.settle()  // Only a pick that's typed in this run can be fixed.
-  bench.run_test(edit sitting, rest_time, edit recorder)
-  conclude(sitting.row, sitting.stairs)
+  var bench = Bench(start, recorder)
+  bench.run_test(rest_time)
+  conclude(bench.sitting.row, bench.sitting.stairs)
 }
 
 // Goes on with a record's last sitting, and returns whether the threshold was found.
