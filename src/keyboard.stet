@@ -25,6 +25,12 @@ pub fn read_pick(edit input: io.Reader, can_fix: Bool) -> Reply {
 // Returns none for any other line, such as an empty one. If there's no pick to fix, a fix is
 // turned down here and the prompt is repeated, so the round or the rest goes on as it was.
 pub fn read_reply(edit input: io.Reader, prompt: Str, can_fix: Bool) -> Reply? {
+  // A fix is given just if one was typed and there's a pick to fix.
+  claim if succeeds and result is some(:fix(pick)) { can_fix and was_fix_typed(pick) }
+  claim if succeeds and can_fix {
+    every parse_fix(_) returned parsed { parsed is not some(pick) or result == :fix(pick) }
+  }
+
   loop {
     typed = ask(edit input, prompt) else return :stop
     if Blotter.from_name(typed) is some(pick) { return :pick(pick) }

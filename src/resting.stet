@@ -24,6 +24,8 @@ pub fn Rest.begin(time: Duration) -> Rest {
 // This waits for Enter and doesn't sleep, so that keys that are pressed during the rest can't be
 // taken for the next round's pick.
 pub fn Rest.wait(self, edit input: io.Reader, can_fix: Bool) -> Event {
+  claim if succeeds and result is :fix(_) { can_fix }
+
   loop {
     match read_reply(edit input, screen.rest_prompt, can_fix) {
       some(:stop) => return :stop
