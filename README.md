@@ -1,53 +1,74 @@
 # Smell Threshold Tester
 
-Guides a blind sniff test that adapts to each answer, and then estimates the weakest dilution of a
-material that a perfumer can detect. The assistant, who alone sees the screen, is told which of
-three blotters gets the material and from which bottle, and types the one that the perfumer picks.
+This program guides a blind sniff test, and estimates the weakest dilution of a material that a
+perfumer can detect. In each round, one of three blotters is scented, and the perfumer has to pick
+it. Two right answers in a row lead to a weaker bottle, and a miss leads to a stronger one.
 
-## Running it
-Build it with `stet build`, which needs Go 1.23 or later and a C compiler. That writes tmp/main, and
-the folder tmp/main.foreign, which has to stay beside it.
+## What you need
+It takes two people. The perfumer smells the blotters, and mustn't see the screen or the bottles.
+The assistant reads the screen, dips the blotters and types each pick.
 
-    tmp/main                                # ten bottles: 10%, 3%, 1%, 0.3% and so on to 0.0003%
-    tmp/main 5 1 0.2 0.04 0.008             # your own bottles, in percent, in any order
-    tmp/main --rest 5m                      # longer rests than 2 minutes, or 0s for none
-    tmp/main --record iso-e.txt 1 0.1 0.01  # add the test to a record, answer by answer
-    tmp/main --resume iso-e.txt             # go on with that record's last sitting
-    tmp/main --report iso-e.txt             # each sitting's result, and their combined threshold
+At the bench you need a row of dilutions, numbered from the strongest, some plain solvent, and three
+fresh blotters for each round. A test takes about 30 rounds, and never more than 50.
 
-A test looks like this:
+## Running a test
+Build the program with `stet build`, which needs Go 1.23 or later and a C compiler. That writes
+tmp/main, and the folder tmp/main.foreign, which has to stay beside it. The program calls itself
+`sniff` in its help and its error messages.
 
-    Round 1: dip C in bottle 5 (0.1%), and A and B in plain solvent.
+Give it your bottles' strengths in percent, in any order. If you give none, it uses the standard row
+of ten: 10%, 3%, 1%, 0.3% and so on to 0.0003%. After every ten rounds there's a rest of two
+minutes, which you can change with an option such as `--rest 5m`. Type q to stop early.
+
+You can try it without any bottles, and with no rests:
+
+    tmp/main --rest 0s 1 0.1 0.01
+
+Play a perfumer who smells 0.1% but not 0.01%. Type the scented blotter's letter whenever it's
+dipped in bottle 2, and another letter for bottle 3. The blotters are drawn at random, so your
+letters will differ from these, but the bottles and the result will be the same. After a short
+briefing, you'll see this, with rounds 4 to 17 in place of the dots:
+
+    Round 1: dip C in bottle 2 (0.1%), and A and B in plain solvent.
     Which did the perfumer pick? c
+
+    Round 2: dip C in bottle 2 (0.1%), and A and B in plain solvent.
+    Which did the perfumer pick? c
+
+    Round 3: dip C in bottle 3 (0.01%), and A and B in plain solvent.
+    Which did the perfumer pick? a
     ...
+    The test is over after 17 rounds.
+
     Bottle  Strength  Right
-         ...
-         5  0.1%      6 of 6
-         6  0.03%     12 of 14
-         7  0.01%     3 of 7
-         ...
+         1  1%
+         2  0.1%      12 of 12
+         3  0.01%     0 of 5
 
-    Threshold: 0.016% (smelled half of the time, not counting lucky guesses)
-    Plausible range: from 0.0051% to 0.032% (about 9 chances in 10)
+    Threshold: 0.032% (smelled half of the time, not counting lucky guesses)
+    Plausible range: from below the weakest bottle to 0.1% (about 9 chances in 10)
 
-It exits with 0 if the threshold was found, 1 if it wasn't, 2 for a wrong command line, a record
-that can't be used or failed input or output, and 3 if a normal score from Go failed its check. For
-`--report`, it's the combined threshold that counts. A crash, as when Go's process is killed, exits
-with 101.
+## Reading the result
+The score sheet shows how many picks were right at each bottle. The threshold is the strength that's
+really smelled half of the time. With lucky guesses on top, that's two right answers in three. The
+true threshold usually lies in the plausible range. If the range runs past an end of your row, it
+has no number for that end.
 
-Keep a row to about 20 bottles. On a long row, the test can still run out of rounds on its way to a
-threshold that's near an end. A good simulated nose near the strong end was called a guesser in 1
-of 100 tests on 12 bottles, in 5 on 20, and in 22 on 30.
+If no threshold is found, the program gives one of these reasons:
+- The answers look like guessing.
+- The weakest bottle that was given was never missed.
+- The threshold seems to be above the strongest bottle, or below the weakest.
+- The nose seems to have given out, since it kept missing bottles that are ten times as strong as
+  one that it had smelled.
+- The test was stopped too soon.
+
+The exit code is 0 if a threshold was found, and 1 if it wasn't. For a report, it's the combined
+threshold that counts. The code is 2 for a wrong command line, a record that can't be used, or
+failed input or output. It's 3 if a number from Go's math library failed the program's check, and
+101 after a crash, as when Go's process is killed.
 
 ## Fixing a mistyped pick
-Type `fix C` to correct the last pick to C, where a pick is asked for or during a rest:
-
-    Round 4: dip A in bottle 5 (0.1%), and B and C in plain solvent.
-    Which did the perfumer pick? fix c
-    Round 3's pick is now C.
-
-    Round 4: dip B in bottle 6 (0.03%), and A and C in plain solvent.
-
+Type `fix C` to correct the last pick to C, either where a pick is asked for or during a rest.
 Everything then goes as if C had been typed the first time, which may end the test. A round that was
 on the screen is drawn afresh, so dip new blotters. A rest keeps its time, and isn't repeated.
 
@@ -55,186 +76,131 @@ Only the last pick can be fixed, though any number of times. A pick that ended t
 so does one from before a `--resume`.
 
 ## Keeping a record
-Keep one file for each perfumer and material. A sitting starts with its date and its row, and each
-round has its strength, the scented blotter and the pick. A fix gets a line of its own, which
-overrides the pick before it. Blank lines, and lines that start with #, are for your own notes.
+Keep one file for each perfumer and material. Each test in it is called a sitting.
+
+    tmp/main --record iso-e.txt 1 0.1 0.01  # add a new sitting, answer by answer
+    tmp/main --resume iso-e.txt             # go on with the last sitting
+    tmp/main --report iso-e.txt             # give each sitting's result, and combine them
+
+Each answer or fix is on the disk before anything more is shown, so you can resume after q, Ctrl-C
+or a power cut. Only one test can use a record at a time.
+
+Here is a whole record, of two sittings that were stopped early. A sitting starts with its date and
+its row. Each round has its strength, the scented blotter and the pick, and a fix overrides the pick
+before it. Blank lines, and lines that start with #, are for your own notes.
 
     # Iso E Super in ethanol
-    sitting 2027-01-04 1 0.1 0.01
+    sitting 2027-01-04 1 0.3 0.1 0.03 0.01 0.003
     0.1 B B
     0.1 C A
     fix C
+    0.03 A A
+    0.03 A A
+    0.01 C B
+    0.03 B B
+    0.03 C C
+    0.01 A C
+    0.03 B B
+    0.03 A A
+    0.01 C C
+    sitting 2027-01-05 1 0.3 0.1 0.03 0.01 0.003
+    0.1 A A
+    0.1 C C
+    0.03 B A
+    0.1 B B
+    0.1 A A
+    0.03 C C
+    0.03 B B
+    0.01 B C
+    0.03 A A
+    0.03 C C
+    0.01 A A
 
-Each answer or fix is on the disk before anything more is shown, so `--resume` can go on after q,
-Ctrl-C or a power cut. Only one test can use a record at a time.
+Save that as iso-e.txt, without the indentation, and `tmp/main --report iso-e.txt` prints exactly
+this:
+
+    Sitting 1, 2027-01-04, 11 rounds
+    Threshold: 0.011% (smelled half of the time, not counting lucky guesses)
+    Plausible range: from below the weakest bottle to 0.029% (about 9 chances in 10)
+
+    Sitting 2, 2027-01-05, 11 rounds
+    Threshold: 0.016% (smelled half of the time, not counting lucky guesses)
+    Plausible range: from below the weakest bottle to 0.065% (about 9 chances in 10)
+
+    Combined threshold: 0.013% (from 2 of 2 sittings)
+    Plausible range: from 0.005% to 0.035% (about 9 chances in 10)
+
+A combined threshold needs at least two thresholds, from more than half of the sittings that count.
+A sitting doesn't count if it was stopped too soon, if the nose gave out, or if it repeats an
+earlier one, as when it was pasted twice.
 
 Add your notes between tests. If anything else changes the record during one, the next answer or fix
-is refused with exit code 2, and nothing is added. `--resume` goes on from the record as it then
-stands. An edit at the very moment of saving can go unnoticed.
+is refused and nothing is added. You can then resume from the record as it stands.
 
 A record is refused if it has a malformed line, or a round or a fix that the test wouldn't have
-taken. The error names the line, and the program never mends it. A power cut in the very moment of
-saving can leave part of a last line. Delete that by hand, and resume.
+taken. The error names the line, and the program never mends it.
 
-A report gives each sitting's result, and ends like this:
+## When not to trust a result
+The program hasn't been tried on real noses, so all of these figures come from simulated ones.
+- **The range can miss.** On three different rows, it held the true threshold in 86 to 98 of 100
+  tests, and the estimate was within a factor of two on average. It's too hopeful for a very vague
+  nose. For a sharp one, which goes from nothing to certain with no gray area, it held only 73 times
+  in 100.
+- **A combined range can be far too hopeful for a sharp nose on a coarse row.** Every sitting then
+  lands at about the same place between two bottles, so they agree without being right. With twelve
+  sittings on tenfold steps, it held under 70 times in 100, and only 27 times for a nose with no
+  gray area at 0.012%. For a nose that varies twofold between days, it held at least 85 times, with
+  2, 3, 5 or 12 sittings on the standard row.
+- **A long row can make a good nose look like a guesser,** since the test can run out of rounds on
+  its way to a threshold near an end. Keep a row to about 20 bottles. A good nose near the strong
+  end was called a guesser in 1 of 100 tests on 12 bottles, in 5 on 20, and in 22 on 30.
+- **Close bottles can mislead,** unless the score sheet splits cleanly into bottles that were
+  smelled and bottles that weren't. So look at the scores too.
+- **A tired nose can go unnoticed,** if it tires slowly or gives out very early or late. Of the
+  noses that gave out after 12 to 20 rounds, under 1 in 100 were told ten times their fresh
+  threshold or more.
+- **A steady nose can be told that it has given out.** That happened at most 1 time in 100, or 2 for
+  an extremely vague nose, which smells a tenth of its threshold one time in five.
+- **A guesser can be lucky.** Under 1 in 100 get a threshold, though only just on a very long row.
+  That also holds for a combined threshold over 20 sittings. It doesn't hold if more than about 40
+  are stopped whenever they go badly, since those don't count.
+- **A combined threshold only goes by the sittings' thresholds.** So it can be below a bottle that
+  clearly wasn't smelled in one of them.
+- **A record can be wrong.** A partial copy of a sitting counts as another sitting, and so does a
+  copy of one with under ten rounds. An edit at the very moment of saving can go unnoticed. A power
+  cut at that moment can leave part of a last line, which you should delete by hand before you
+  resume.
 
-    Combined threshold: 0.028% (from 2 of 5 sittings)
-    Plausible range: from 0.01% to 0.076% (about 9 chances in 10)
-
-**This range is too hopeful for a sharp nose on a coarse row.** Every sitting then lands at about
-the same place between two bottles, so they agree with each other without being right.
-
-A sitting of ten rounds or more repeats an earlier one if it has the same date, row and rounds, after
-fixes. Its result is followed by a line such as `Not counted: it repeats sitting 1.`, and it's left
-out of combining. A partial copy of a sitting still counts.
-
-## How it works
-- **The staircase** starts in the middle of the row. Two right answers in a row go one bottle weaker,
-  and a miss goes one stronger. There's a rest after every ten rounds.
-- **It stops** once it has changed direction ten times and the answers beat luck, which takes about
-  30 rounds. It also stops after six right in a row at the row's weakest bottle, when the misses at
-  the strongest are four ahead of the right answers, when the nose gives out, after 50 rounds, or
-  when you type q.
-- **The nose has given out** at the third miss of a bottle that's at least ten times as strong as
-  one that was already shown. A bottle is shown once the right answers are six ahead of the misses,
-  counting only that bottle and all weaker ones, and it stays shown. The test then ends with no
-  threshold, and this reason outranks every other. Slow tiring, or giving out very early or late, can
-  still go unnoticed.
-- **The fit** takes the lucky third out of each bottle's success rate, and has Go's `math.Erfinv`
-  turn that into a normal score. Curves of many thresholds and slopes are weighed by how well they
-  fit the scores, and a perfect score only counts as "at least this high". The threshold is the
-  middle of that weight, and the range holds 90% of it.
-- **A bottle clearly wasn't smelled** if its misses are five or more ahead of its right answers, and
-  no weaker bottle has more right answers than misses. The threshold is then raised, if need be, to
-  halfway from it to the next stronger bottle, as 2% is from 1% to 4%. The range reaches at least up
-  to that stronger bottle, and may still start below the one that wasn't smelled.
-- **A score sheet splits** between two neighboring bottles if each was given five times or more,
-  every bottle given from the stronger up scored at least two in three, and every one from the
-  weaker down scored less. The printed threshold is then above the weaker, and at most the stronger.
-  If the fit falls elsewhere, or outside the row, the threshold is where a straight line between the
-  two scores crosses two in three, on the logarithmic scale, and the range reaches both bottles. A
-  score under one in three counts as one in three. A split is ignored if no two-digit number fits in
-  it. A sheet with no split can still mislead when bottles are close, so look at its scores too.
-- **A threshold that rounds out of the row** becomes the nearest two-digit number inside it. If
-  there's none, or it's at or below a bottle that clearly wasn't smelled, it's said to be past that
-  end.
-- **The threshold isn't found** if the answers look like guessing, if the weakest bottle that was
-  given was never missed, or if the sheet has no split and the fit puts it outside the row. Answers
-  look like guessing if they don't beat luck, or if the test failed at the strongest bottle.
-- **Good answers that are cut short** get another reason than guessing. A test that's stopped by
-  hand was stopped too soon if it hasn't changed direction four times. So was one that doesn't beat
-  luck, but has more right answers than misses or the lead of nine below. One that ends on six in a
-  row at the row's weakest bottle, and never missed it, says that the weakest was never missed.
-- **Answers beat luck** if the right ones are seven ahead of the misses, or fifteen ahead counting
-  only some bottle and all the stronger ones. Once all 50 rounds are played, nine ahead there is
-  enough. Under 1 in 100 guessers ever manage any of these, though only just on a very long row.
-- **Combining** needs at least two thresholds, and from more than half of the sittings, leaving out
-  repeats, and those that were stopped too soon or where the nose gave out. The combined threshold
-  is at the mean of the base-10 logarithms of the n thresholds, as they were printed. The range
-  reaches 2s/√n to each side, or 0.2 if that's more, where s is their sample standard deviation, or
-  0.3 if that's more. All the rules above go sitting by sitting.
-
-## What's proved
-These say what a run does as long as it doesn't crash. That it doesn't is only tested. So is that
-every pick or fix that you type is taken: the proofs say what happens once one is.
-- **A new test's row** has just the bottles on the command line, from the strongest to the weakest.
-  A list of valid strengths is only refused as a row if it has fewer than two, or two alike.
-- **Each round's scented blotter** is one fresh draw of three from the system's random source, and
-  nothing else has a say in it. The round's instruction names that blotter, and the number and the
-  strength of the bottle that the answer then counts for. The answer counts once, and is right just
-  when the letter that was typed is that blotter's. Writing a strength in digits is only tested.
-- **A miss** leads to the next stronger bottle and a second right answer in a row to the next weaker
-  one, as far as the row goes. Nothing else but a fix changes the bottle.
-- **A fix** counts just as if its letter had been typed the first time. It only changes the last
-  pick since the program started, and changes nothing if there's none. No fix is taken once the test
-  is over. Which replies are fixes, and what the screen says of them, is only tested.
-- **The test goes on** until the stopping rule or the assistant ends it, and never has a 51st round.
-  After every ten rounds, the next isn't shown until a whole rest has passed on the clock. When the
-  rule ends a test before round 50 is only tested.
-- **A nose that has given out,** by the rule above, gets no other round, rest or threshold, and is
-  told why. No other nose is told that. Which bottles are ten times as strong is only tested.
-- **A threshold is only found** if the answers beat luck by one of the two leads above, the test
-  didn't fail at the strongest bottle, and the weakest bottle that was given was missed.
-- **A sitting's printed threshold** is inside its row and its printed range, and between the two
-  bottles where its sheet splits. If the fit's estimate is in the row, and once it's rounded is still
-  there and agrees with any split, it's that. Finding the two-digit numbers next to a bottle, and so
-  whether one fits in a split, is only tested. So are the straight line, and how far a range is
-  stretched.
-- **The reason for finding none** follows the rules above. "Below the weakest bottle" and "above the
-  strongest bottle" are never said of a sheet that splits, and only if the fit's estimate fell there,
-  before or after rounding. That it's brought back into the row where it can be is only tested. A
-  test that's stopped by hand with more right answers than misses, or nine ahead at the strong
-  bottles, isn't called guessing. Nor is one that ends on six in a row at the row's weakest bottle
-  and never missed it.
-- **A sitting's threshold is stronger than every bottle that clearly wasn't smelled in it,** even
-  once it's rounded to two digits. How much stronger is only tested.
-- **The result that's printed** is the score sheet and the verdict for all the rounds that were
-  played, and no others. It gives a threshold and a range just if one was found. Once a test has
-  begun, the exit code is 0 just if that was printed, and 1 just if a reason for finding none was.
-  The score sheet's lines, the reasons' wording and the rounding to two digits are only tested.
-- **A perfect score** of any length is never taken to mean that the bottle is always smelled. It
-  only counts as "at least this high". The fit is handed every bottle that was given, at that
-  bottle's own strength. How it weighs them, and so how far a perfect score can move the estimate,
-  is only tested.
-- **With a record, each answer is added to it and synced** before it counts or the screen moves on,
-  with the strength and the blotter that were shown and the pick that was typed. So is each fix. If
-  that fails, nothing more goes to standard output. The program only writes to a file by adding at
-  its end. How a line is spelled, and that it reads back the same, is only tested.
-- **A line is only added** once the whole record has been read again, and matches the test's own
-  copy, which each added line then joins. That the copy starts as the record did, and that a moved or
-  replaced file is noticed, is only tested.
-- **A round that's read back** is accepted just if the test would have called for it, and then
-  counts once, on the same staircase as at the bench. A resumed test takes up the last sitting that
-  was read, just as its rounds left it, and the 50 rounds and the rests count those too. Reading the
-  file's text into sittings, rounds and fixes, and finding each fix's round, is only tested.
-- **A report** changes no file. It judges each sitting that was read as a test is judged, and
-  combines those verdicts, once each. There's a combined threshold, and the exit code is 0, just if
-  enough sittings found one by the rule above and the report ran to its end. Those always outnumber
-  the ones that looked like guessing. The combined numbers, and what a report prints, are only
+## What's proved, and what's only tested
+NOTES.md has the exact rules that this section speaks of. The proofs say what a run does as long as
+it doesn't crash, and what happens once a pick or a fix is taken. That it doesn't crash, and that it
+takes every one that you type, is only tested.
+- **The test is blind.** Each scented blotter is one fresh random draw of three. The answer counts
+  once, for the bottle that the screen named, and is right just when it's that blotter.
+- **The rounds follow the rules.** A miss leads to a stronger bottle, and a second right answer in a
+  row to a weaker one, as far as the row goes. There's a whole rest after every ten rounds, and
+  never a 51st round. A nose that has given out gets no other round, and no threshold. Which bottles
+  are ten times as strong, and when else a test ends before round 50, is only tested.
+- **A fix** only changes the last pick of this run, and counts as if it had been typed first.
+- **A threshold is only found** if the answers beat luck by one of the three leads in NOTES.md, the
+  test didn't fail at the strongest bottle, and the weakest bottle that was given was missed.
+- **A sitting's threshold** is inside its row and its range, above every bottle that clearly wasn't
+  smelled, and between the two bottles where its sheet splits. Rounding to two digits, and so
+  whether a two-digit number fits in a split, is only tested.
+- **The result and the exit code** come from all the rounds that were played, and no others.
+- **A perfect score** only counts as "at least this high". How far it can move the estimate is only
   tested.
-- **A repeat** is found just if a sitting has ten rounds or more, and the date, row and letters that
-  were read for an earlier one. The first such sitting is the one that's found, and a repeat counts
-  neither for nor against a combined threshold. Reading the letters, after fixes, is only tested.
+- **With a record,** each answer or fix is saved before the screen moves on, and a file is only ever
+  added to. A round that's read back counts as it did at the bench. Writing and reading the record's
+  text is only tested. So is noticing a changed record, apart from the comparison before each line.
+- **A report** changes no file, judges each sitting as a test is judged, leaves out repeats, and has
+  a combined threshold just if enough sittings found one. Its numbers and wording are only tested.
 
-## What's checked at run time
-Each score from Go has to lie between its neighbors in the program's table, or there's no estimate.
-It's proved that no score gets around that check, that one that passes is finite, and that if one
-fails in a test, the score sheet is the last thing on standard output. Nothing is proved about Go's
-code, which runs in a sandbox.
+Go's `math.Erfinv` turns success rates into normal scores for the fit. Nothing is proved about Go's
+code, which runs in a sandbox. Instead, each score is checked against the program's own table on
+every call, and it's proved that none gets around that check.
 
-## What's only tested
-- That the fit is accurate, and usually finds a threshold that's in the row. For simulated noses on
-  three different rows, the range held the true threshold in 86 to 98 of 100 tests, and the estimate
-  was within a factor of two on average. The range is too hopeful for a very vague nose, and held
-  only 73 of 100 for one that goes from nothing to certain with no gray area. It hasn't been tried
-  on real ones.
-- That a perfect score doesn't wreck the estimate. At every length from 1 to 50, one that's above
-  the range left the threshold inside it, for 40 sets of other answers. Simulated noses that made
-  one were estimated as well as the rest. Two lucky guesses or one slip are tried on one set of
-  answers, and hardly move it.
-- That whole tests go as a plain model of this page says, in each round's bottle, the ending, the
-  score sheet, the verdict and the exit code. The model shares the program's fit.
-- That bottles that the staircase never called for have no say in the estimate.
-- That the real draws show no pattern, and that guessers are seldom given a threshold.
-- That at most 1 in 100 steady simulated noses are told that they've given out. An extremely vague
-  one, which smells a tenth of its threshold one time in five, was told so up to 2 times in 100.
-- That under 1 in 100 simulated noses that give out after 12 to 20 rounds are told ten times their
-  fresh threshold or more.
-- That answers which a guesser would match less than once in ten million, at some bottle and all the
-  stronger ones, aren't called guessing unless the test failed at the strongest bottle. Once in ten
-  thousand is enough if the test was stopped by hand, or ran out of rounds.
-- That thresholds and ranges on random, uneven rows are placed as the plain model says, and that at
-  most 5 in 100 sharp noses between two of five bottles are said to be outside the row.
-- That a record keeps what it had, and every answer that the screen moved on from, through simulated
-  kills, power cuts and disk failures, and that two tests never use it at once.
-- That sittings which are interrupted and resumed, or read back, get the plain model's result. So do
-  ones with random slips and fixes, at the bench and when they're read back.
-- That a fix doesn't start a rest's time again.
-- That the combined range holds the usual threshold at least 85 times in 100, for a simulated nose
-  that varies twofold between days, with 2, 3, 5 or 12 sittings on the standard row. For a sharp
-  nose on a row of tenfold steps, it was under 70 with 12 sittings.
-- That fewer than 1 in 100 simulated guessers get a combined threshold, even by asking after each of
-  20 sittings, and even if those that go badly are stopped so that they're left out. With more than
-  about 40 sittings that are stopped in that way, it would be over 1 in 100.
-- The table's entries, reading the command line, the exit codes 2 and 3, and the rest of what the
-  screen says.
+The fit's accuracy is only tested, as are the table's entries, the command line, most of the
+screen's wording, and the randomness of the real draws. The figures above come from simulations, and
+none is proved. Other tests compare whole sittings with a plain model, which shares the program's
+fit, and put records through kills, power cuts, disk failures and two tests at once.

@@ -48,6 +48,51 @@ test "a report gives each sitting's result, and combines those that found one" w
     """))
 }
 
+test "the record in README.md gets the report that's shown there" with scenarios {
+  contents = """
+    # Iso E Super in ethanol
+    sitting 2027-01-04 1 0.3 0.1 0.03 0.01 0.003
+    0.1 B B
+    0.1 C A
+    fix C
+    0.03 A A
+    0.03 A A
+    0.01 C B
+    0.03 B B
+    0.03 C C
+    0.01 A C
+    0.03 B B
+    0.03 A A
+    0.01 C C
+    sitting 2027-01-05 1 0.3 0.1 0.03 0.01 0.003
+    0.1 A A
+    0.1 C C
+    0.03 B A
+    0.1 B B
+    0.1 A A
+    0.03 C C
+    0.03 B B
+    0.01 B C
+    0.03 A A
+    0.03 C C
+    0.01 A A
+
+    """
+  with_tool(() => expect_report(contents, 0, """
+    Sitting 1, 2027-01-04, 11 rounds
+    Threshold: 0.011% (smelled half of the time, not counting lucky guesses)
+    Plausible range: from below the weakest bottle to 0.029% (about 9 chances in 10)
+
+    Sitting 2, 2027-01-05, 11 rounds
+    Threshold: 0.016% (smelled half of the time, not counting lucky guesses)
+    Plausible range: from below the weakest bottle to 0.065% (about 9 chances in 10)
+
+    Combined threshold: 0.013% (from 2 of 2 sittings)
+    Plausible range: from 0.005% to 0.035% (about 9 chances in 10)
+
+    """))
+}
+
 test "sittings on different rows are combined" with scenarios {
   contents = recorded("2026-12-30", tenths, "+-++++++-+++-++-+++-+++++-")
     + recorded("2026-12-31", halves, steady)

@@ -3,7 +3,7 @@ import server/scenarios
 import ../go_math { GoMath }
 import ../helpers { printed_threshold }
 import ../main { with_tool }
-import ./assistant { gave_out, screen, sit, sit_with_answers }
+import ./assistant { finding_lines, gave_out, screen, sit, sit_with_answers }
 import ./record_file { twenty }
 
 test "a whole test finds the threshold" with scenarios {
@@ -21,6 +21,22 @@ test "a whole test finds the threshold" with scenarios {
 
       Threshold: 0.032% (smelled half of the time, not counting lucky guesses)
       Plausible range: from below the weakest bottle to 0.1% (about 9 chances in 10)
+
+      """)
+  })
+}
+
+test "the test in README.md ends as it's shown there" with scenarios {
+  with_tool(() => {
+    expect sit("1 0.1 0.01", 0.1).stdout().ends_with("""
+      The test is over after 17 rounds.
+
+      Bottle  Strength  Right
+           1  1%
+           2  0.1%      12 of 12
+           3  0.01%     0 of 5
+
+      {finding_lines("0.032%", "below the weakest bottle to 0.1%")}
 
       """)
   })
