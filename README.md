@@ -175,8 +175,9 @@ The program hasn't been tried on real noses, so all of these figures come from s
 NOTES.md has the exact rules that this section speaks of. The proofs say what a run does as long as
 it doesn't crash, and what happens once a pick or a fix is taken. That it doesn't crash, and that it
 takes every one that you type, is only tested.
-- **The test is blind.** Each scented blotter is one fresh random draw of three. The answer counts
-  once, for the bottle that the screen named, and is right just when it's that blotter.
+- **Each scented blotter** is one fresh random draw of three. The answer counts once, for the bottle
+  that the screen named, and is right just when it's that blotter. Writing the bottle's strength in
+  digits is only tested.
 - **The rounds follow the rules.** A miss leads to a stronger bottle, and a second right answer in a
   row to a weaker one, as far as the row goes. There's a whole rest after every ten rounds, and
   never a 51st round. A nose that has given out gets no other round, and no threshold. Which bottles
